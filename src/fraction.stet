@@ -1,0 +1,116 @@
+// Exact fractions of any size, so that no yield is rounded and no sum overflows.
+
+import big { Integer, Nat }
+import system
+
+// The functions here return fractions in lowest terms, so equal numbers are `==`.
+pub data Fraction { numerator: Integer, denominator: Nat } where not denominator.is_zero()
+
+Fraction is Shown {
+  // Writes a decimal if one is exact, as in 0.35, and otherwise a quotient, as in 1/3.
+  fn text(self) -> Text {
+    // A denominator of only twos and fives has fewer of each than it has bits.
+    places = @denominator.bit_length()
+    scaled = divide(@numerator.magnitude.mul(power_of_ten(places)), @denominator)
+    if not scaled.remainder.is_zero() { return "{@numerator}/{@denominator}" }
+
+    digits = scaled.quotient.decimal().pad_start(places + 1, '0')
+    var text = "{digits[..digits.size - places]}.{digits[digits.size - places..]}"
+    while text.ends_with("0") { _ = text.pop() }
+    "{if @numerator.negative { "-" } else { "" }}{text.trim_suffix(".")}"
+  }
+}
+
+// A fraction as it's defined at school, which is never reduced. Claims are stated in these.
+pub spec data Ratio { top: Int, bottom: Int }
+
+pub spec fn Ratio.plus(self, other: Ratio) -> Ratio {
+  Ratio { top: @top * other.bottom + other.top * @bottom, bottom: @bottom * other.bottom }
+}
+
+pub spec fn Ratio.times(self, factor: Int) -> Ratio {
+  Ratio { top: @top * factor, bottom: @bottom }
+}
+
+pub spec fn Ratio.equals(self, other: Ratio) -> Bool { @top * other.bottom == other.top * @bottom }
+
+pub spec fn Fraction.ratio(self) -> Ratio {
+  Ratio { top: @numerator.value(), bottom: @denominator.value() }
+}
+
+pub spec fn Fraction.is_exactly(self, ratio: Ratio) -> Bool {
+  ratio.bottom > 0 and @ratio().equals(ratio)
+}
+
+pub fn Fraction.of(whole: Int) -> Fraction {
+  claim result.ratio() == Ratio { top: whole, bottom: 1 }
+
+  Fraction { numerator: Integer.from_int(whole), denominator: Nat.from_u64(1) }
+}
+
+// Reads a number with no sign, such as 2, 0.35, .5 or 1/3.
+pub fn Fraction.parse(text: Str) -> Fraction? {
+  if text.cut('/') is (top, some(bottom)) {
+    denominator = try parse_digits(bottom)
+    if denominator.is_zero() { return none }
+    return reduce((try parse_digits(top)).to_integer(), denominator)
+  }
+
+  (whole, after_point) = text.cut('.')
+  places = after_point else ""
+  reduce((try parse_digits(whole + places)).to_integer(), power_of_ten(places.size))
+}
+
+pub fn Fraction.is_zero(self) -> Bool { @numerator.is_zero() }
+
+pub fn Fraction.equals(self, other: Fraction) -> Bool {
+  claim result == @ratio().equals(other.ratio())
+
+  scale(@numerator, other.denominator).compare(scale(other.numerator, @denominator)) == 0
+}
+
+pub fn Fraction.plus(self, other: Fraction) -> Fraction {
+  claim result.is_exactly(@ratio().plus(other.ratio()))
+
+  numerator = scale(@numerator, other.denominator).add(scale(other.numerator, @denominator))
+  reduce(numerator, @denominator.mul(other.denominator))
+}
+
+pub fn Fraction.minus(self, other: Fraction) -> Fraction {
+  claim result.is_exactly(@ratio().plus(other.ratio().times(-1)))
+
+  @plus(Fraction { ..other, numerator: other.numerator.neg() })
+}
+
+pub fn Fraction.times(self, factor: Int) -> Fraction {
+  claim result.is_exactly(@ratio().times(factor))
+
+  reduce(@numerator.mul_int(factor), @denominator)
+}
+
+fn reduce(numerator: Integer, denominator: Nat) -> Fraction {
+  require not denominator.is_zero()
+  claim result.is_exactly(Ratio { top: numerator.value(), bottom: denominator.value() })
+
+  common = numerator.magnitude.gcd(denominator)
+  top = divide(numerator.magnitude, common)
+  bottom = divide(denominator, common)
+
+  // The library's gcd isn't proved, so this is what keeps a fault in it from changing a number.
+  if not top.remainder.is_zero() or not bottom.remainder.is_zero() { panic("gcd isn't a divisor") }
+
+  Fraction {
+    numerator: Integer.from_sign_and_magnitude(numerator.negative, top.quotient),
+    denominator: bottom.quotient,
+  }
+}
+
+fn divide(number: Nat, divisor: Nat) -> big.NatDivision {
+  number.div_rem(divisor) else panic("a denominator and its divisors are never 0")
+}
+
+fn scale(number: Integer, factor: Nat) -> Integer { number.mul(factor.to_integer()) }
+
+fn parse_digits(digits: Str) -> Nat? { Nat.parse_decimal(digits, system.no_limit) }
+
+fn power_of_ten(exponent: Size) -> Nat { Nat.from_u64(10).pow(exponent) }
