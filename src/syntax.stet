@@ -1,0 +1,232 @@
+// Splits a mechanism's text into lines, and each line into its parts. README.md has the syntax.
+
+import decimal
+import scan { ParseError, Scanner }
+import ./formula { Formula }
+import ./fraction { Fraction }
+
+// Lines and columns count from 1, and a column counts bytes, as in Go's own tools.
+pub data Position { line: Int, column: Int }
+
+pub data Mistake { position: Position, message: Text }
+
+// Why a text was refused, with its mistakes in order.
+pub data Unreadable { mistakes: List<Mistake> }
+
+pub data Word { text: Str, position: Position }
+
+// `written` is what followed the `=`, if there was one. `formula` is none for a `?`.
+pub data Declaration { name: Word, written: Str?, formula: Formula? }
+
+// `written` is the amount as it was spelled, and is empty if it was left out.
+pub data Term { name: Word, written: Str, amount: Fraction }
+
+// A rate parameter, whose `text` is the number as it was spelled.
+pub data Parameter { name: Text, text: Text, value: F64 }
+
+pub data Equation {
+  position: Position,
+  label: Str?,
+  left: List<Term>,
+  right: List<Term>,
+  rate: List<Parameter>,
+}
+
+pub type Statement = blank | species(List<Declaration>) | reaction(Equation)
+
+// `comment` is what followed the `#`.
+pub data Line { statement: Statement, comment: Str? }
+
+const amount_bytes = ascii_set("0123456789./")
+const word_bytes = ascii_set_where(c => c.is_letter() or c.is_digit() or c == '_')
+const label_bytes = ascii_set_where(c => word_bytes.has(c) or c == '.')
+const name_bytes = ascii_set_where(c => word_bytes.has(c) or c is '(' | ')')
+const value_bytes = ascii_set_where(c => word_bytes.has(c) or c is '.' | '+' | '-')
+
+// Returns every line, blank ones included, or fails with the first mistake of each bad line.
+pub fn parse(source: [u8]) -> List<Line> fails Unreadable {
+  var lines = List<Line>(), mistakes = List<Mistake>()
+  for index, bytes in split_lines(source) {
+    line = parse_line(bytes, index + 1) catch error {
+      position = Position { line: index + 1, column: error.offset + 1 }
+      mistakes.push(Mistake { position, message: error.message })
+      continue
+    }
+
+    lines.push(line)
+  }
+
+  if not mistakes.is_empty() { fail Unreadable { mistakes } }
+  lines
+}
+
+fn split_lines(source: [u8]) -> List<[u8]> {
+  byte_order_mark = "\u{feff}"
+  var lines = (source.strip_prefix(byte_order_mark) else source).split('\n').list()
+  if lines.last() is some([]) { _ = lines.pop() }
+  lines.map(line => line.strip_suffix("\r") else line)
+}
+
+fn parse_line(bytes: [u8], number: Int) -> Line fails ParseError {
+  text = bytes.utf8() else {
+    var offset = 0
+    while bytes.decode_char(offset) is some((_, size)) { offset += size }
+    fail ParseError { message: "this isn't UTF-8", offset, line: 1, column: offset + 1 }
+  }
+
+  // An editor may show this as a line break, and a comment would then swallow the next line.
+  if text.find('\r') is some(offset) {
+    fail scan.new(text).error_at(offset, "a line has to end in LF or CR LF, and not in CR alone")
+  }
+
+  (code, comment) = text.cut('#')
+  var parser = Parser { scanner: scan.new(code), line: number }
+  Line { statement: parser.statement(), comment }
+}
+
+// Reads one line, without its comment.
+type Parser { scanner: Scanner, line: Int }
+
+fn Parser.statement(edit self) -> Statement {
+  if @is_at_end() { return :blank }
+
+  position = @position()
+  label = @label()
+  if label is none and @scanner.eat_keyword("species", name_bytes) {
+    return :species(@declarations())
+  }
+
+  left = if @scanner.rest.trim_start().starts_with("->") { [] } else { @terms() }
+  if not @scanner.eat_token("->") { fail @scanner.error("expected `+` or `->`") }
+
+  has_products = not @is_at_end() and not @scanner.rest.starts_with(";")
+  right = if has_products or left.is_empty() { @terms() } else { [] }
+  rate = if @scanner.eat_token(";") { @parameters() } else { [] }
+  if not @is_at_end() {
+    fail @scanner.error("expected `+`, `;` or the end of the line")
+  }
+
+  :reaction(Equation { position, label, left, right, rate })
+}
+
+fn Parser.label(edit self) -> Str? {
+  var ahead = @scanner
+  label = ahead.eat_word(label_bytes)
+  if label.is_empty() or not ahead.eat_token(":") { return none }
+  @scanner = ahead
+  label
+}
+
+fn Parser.declarations(edit self) -> List<Declaration> {
+  var declarations: List<Declaration> = [@declaration()]
+  while @scanner.eat_token(",") { declarations.push(@declaration()) }
+  if not @is_at_end() { fail @scanner.error("expected `,` or the end of the line") }
+  declarations
+}
+
+fn Parser.declaration(edit self) -> Declaration {
+  name = @name()
+  if not @scanner.eat_token("=") {
+    atoms = formula.parse(name.text) catch bad {
+      advice = "write `{name.text} = FORMULA` or `{name.text} = ?`"
+      fail @scanner.error_at(name.position.column - 1 + bad.offset, "{bad.message}: {advice}")
+    }
+
+    return Declaration { name, written: none, formula: atoms }
+  }
+
+  if @scanner.eat_token("?") { return Declaration { name, written: "?", formula: none } }
+
+  start = @scanner.offset()
+  written = @scanner.eat_while(name_bytes)
+  atoms = formula.parse(written) catch bad {
+    fail @scanner.error_at(start + bad.offset, bad.message)
+  }
+
+  Declaration { name, written, formula: atoms }
+}
+
+fn Parser.terms(edit self) -> List<Term> {
+  var terms: List<Term> = [@term()]
+  while @scanner.eat_token("+") { terms.push(@term()) }
+  terms
+}
+
+fn Parser.term(edit self) -> Term {
+  written = @scanner.eat_word(amount_bytes)
+  if written.is_empty() {
+    return Term { name: @name(), written, amount: Fraction.of(1) }
+  }
+
+  start = @scanner.offset() - written.size
+  amount = Fraction.parse(written)
+    else fail @scanner.error_at(start, "expected an amount such as 2, 0.35 or 1/3")
+
+  if amount.is_zero() { fail @scanner.error_at(start, "an amount can't be 0") }
+
+  // `1e+3 X` would otherwise be read as one of a species `e`, and three of X.
+  if @scanner.rest.bytes is ['e' | 'E', '0'..='9' | '+' | '-', ..] {
+    fail @scanner.error("an amount can't have an exponent, so put a space here if this is a name")
+  }
+
+  Term { name: @name(), written, amount }
+}
+
+fn Parser.name(edit self) -> Word {
+  position = @position()
+  start = @scanner.offset()
+  text = @scanner.eat_while(name_bytes)
+  if text.bytes is not ['A'..='Z' | 'a'..='z' | '(', ..] {
+    fail @scanner.error_at(start, "expected a species")
+  }
+
+  // `0.5 (A + B)` would otherwise be read as two species, `(A` and `B)`.
+  if text.count("(") != text.count(")") {
+    fail @scanner.error_at(start, "the parentheses in a name have to pair up")
+  }
+
+  Word { text, position }
+}
+
+fn Parser.parameters(edit self) -> List<Parameter> {
+  var parameters = List<Parameter>(), names = Set<Text>()
+  loop {
+    name = @scanner.eat_word(word_bytes)
+    start = @scanner.offset() - name.size
+    if name.bytes is not ['A'..='Z' | 'a'..='z', ..] {
+      fail @scanner.error_at(start, "expected a rate parameter, such as `k = 1.8e-12`")
+    }
+
+    if names.has(name) { fail @scanner.error_at(start, "{name} is given twice") }
+    names.add(name)
+    @scanner.expect_token("=")
+    parameters.push(@parameter(name))
+
+    if @is_at_end() { return parameters }
+    if not @scanner.eat(",") { fail @scanner.error("expected `,` or the end of the line") }
+  }
+}
+
+fn Parser.parameter(edit self, name: Str) -> Parameter {
+  text = @scanner.eat_word(value_bytes)
+  start = @scanner.offset() - text.size
+  number =
+    decimal.split(text) else fail @scanner.error_at(start, "expected a number such as 1.8e-12")
+
+  // A number that's too small for a float would become 0, and switch its reaction off.
+  is_zero = number.significant().0.is_empty()
+  if text.to_float() is some(value) and (value == 0.0) == is_zero {
+    return Parameter { name, text, value }
+  }
+
+  fail @scanner.error_at(start, "this number is outside the range of a 64-bit float")
+}
+
+// Skips blanks, and returns where the next token starts.
+fn Parser.position(edit self) -> Position {
+  _ = @scanner.skip_to_token()
+  Position { line: @line, column: @scanner.offset() + 1 }
+}
+
+// Skips blanks, and returns whether that was all that was left.
+fn Parser.is_at_end(edit self) -> Bool { @scanner.skip_to_token() is none }

@@ -1,0 +1,97 @@
+fn equation(text: Str) -> Equation {
+  [Line { statement: :reaction(found), .. }] = parse(text) else panic("expected one reaction")
+  found
+}
+
+fn spelled(terms: [Term]) -> Text {
+  terms.map(term => "{term.amount} {term.name.text}").join(", ")
+}
+
+fn mistakes_in(source: [u8]) -> List<Text> {
+  _ = parse(source) catch unreadable {
+    return unreadable.mistakes.map(
+      bad => "{bad.position.line}:{bad.position.column}: {bad.message}"
+    )
+  }
+
+  []
+}
+
+test "a reaction has a label, two sides and a rate" {
+  found = equation("  R1.a: O(1D) + 2H2O -> .35 OH+1/3 (CH3)2S ; A=1.8e-12, E = -1370 # JPL")
+  expect found.position == Position { line: 1, column: 3 }
+  expect found.label == "R1.a"
+  expect spelled(found.left) == "1 O(1D), 2 H2O"
+  expect spelled(found.right) == "0.35 OH, 1/3 (CH3)2S"
+  expect found.left[1].name.position.column == 18
+  expect found.rate == [
+    Parameter { name: "A", text: "1.8e-12", value: 1.8e-12 },
+    Parameter { name: "E", text: "-1370", value: -1370.0 },
+  ]
+}
+
+test "one side may be empty, as for an emission or a deposition" {
+  expect equation("-> NO").left.is_empty()
+  expect equation(each("HNO3 ->", "HNO3 -> ; k = 0")).right.is_empty()
+}
+
+test "a label may be a number or the word species" {
+  label = each("12", "species")
+  expect equation("{label} : 2 A -> B").label == label
+}
+
+test "a species is its own formula, has one, or has none" {
+  [Line { statement: :species(found), .. }] =
+    parse("species O3, ISOP=C5H8 , RO2 = ?") else panic("expected species")
+  expect found.map(species => species.name.text) == ["O3", "ISOP", "RO2"]
+  expect found[0].formula == Map.of_pairs([("O", 3)])
+  expect found[1].formula == Map.of_pairs([("C", 5), ("H", 8)])
+  expect found[2].formula is none
+}
+
+test "blank lines and comments are kept, whatever editor saved them" {
+  lines = parse(each("\n# å\nA -> B", "\n# å\nA -> B\n", "\u{feff}\r\n# å\r\nA -> B\r\n"))
+  expect lines.size == 3
+  expect lines[0].statement is :blank and lines[0].comment is none
+  expect lines[1].statement is :blank and lines[1].comment == " å"
+  expect parse("").is_empty()
+}
+
+test "a mistake is located" {
+  (text, expected) = each(
+    ("A = B", "3: expected `+` or `->`"),
+    ("A B -> C", "3: expected `+` or `->`"),
+    ("A → B", "3: expected `+` or `->`"),
+    ("->", "3: expected a species"),
+    ("R1:", "4: expected a species"),
+    ("A -> B +", "9: expected a species"),
+    ("A -> 0.5*B", "9: expected a species"),
+    ("A -> B - 0.11 C", "8: expected `+`, `;` or the end of the line"),
+    ("A -> B -> C", "8: expected `+`, `;` or the end of the line"),
+    ("A -> 1/0 B", "6: expected an amount such as 2, 0.35 or 1/3"),
+    ("A -> 0.0 B", "6: an amount can't be 0"),
+    ("A -> 1e+3 B", "7: an amount can't have an exponent, so put a space here if this is a name"),
+    ("A -> 0.5 (B + C)", "10: the parentheses in a name have to pair up"),
+    ("A -> B ;", "9: expected a rate parameter, such as `k = 1.8e-12`"),
+    ("A -> B ; 1e-12", "10: expected a rate parameter, such as `k = 1.8e-12`"),
+    ("A -> B ; k 1", "12: expected `=`"),
+    ("A -> B ; k = nan", "14: expected a number such as 1.8e-12"),
+    ("A -> B ; k = 1e999", "14: this number is outside the range of a 64-bit float"),
+    ("A -> B ; k = 1e-999", "14: this number is outside the range of a 64-bit float"),
+    ("A -> B ; k = 1, k = 2", "17: k is given twice"),
+    ("A -> B ; k = 2*T", "15: expected `,` or the end of the line"),
+    ("species", "8: expected a species"),
+    ("species O3 NO", "12: expected `,` or the end of the line"),
+    ("species X =", "12: expected a formula"),
+    ("species X = C02", "14: a count can't begin with 0"),
+    ("species PAN", "10: A isn't an element: write `PAN = FORMULA` or `PAN = ?`"),
+    ("# old Mac\rA -> B", "10: a line has to end in LF or CR LF, and not in CR alone"),
+  )
+
+  expect mistakes_in(text) == ["1:{expected}"]
+}
+
+test "every bad line is reported" {
+  expect mistakes_in(concat(["A\nA -> B\n# caf", [0xe9], "\n+"]))
+    == ["1:2: expected `+` or `->`", "3:6: this isn't UTF-8", "4:1: expected a species"]
+}
