@@ -1,0 +1,58 @@
+// One side of a reaction, with the terms for each species added up.
+
+import ./fraction { Fraction, Ratio }
+
+// A term as it was written. `species` is an index into the mechanism's species.
+pub data Term { species: Size, amount: Fraction }
+
+// The amount of each species, in the order that they were first written.
+pub type Side = Map<Size, Fraction>
+
+pub spec fn written_amount(terms: [Term], species: Int) -> Ratio {
+  claim result.bottom > 0
+
+  last = terms.last() else return Ratio { top: 0, bottom: 1 }
+  before = written_amount(terms[..terms.size - 1], species)
+  if last.species == species { before.plus(last.amount.ratio()) } else { before }
+}
+
+pub fn add_up(terms: [Term]) -> Side {
+  // No species is lost or made up, and no amount is rounded.
+  claim every species: Size {
+    result.has(species) == terms.any(term => term.species == species)
+  }
+
+  claim every species: Size {
+    amount_in(result, species).is_exactly(written_amount(terms, species))
+  }
+
+  var side = Side()
+  for at, term in terms {
+    invariant every species: Size {
+      side.has(species) == terms[..at].any(done => done.species == species)
+    }
+
+    invariant every species: Size {
+      amount_in(side, species).is_exactly(written_amount(terms[..at], species))
+    }
+
+    before = amount_in(side, term.species)
+    total = before.plus(term.amount)
+    proof fraction.sum_is_exact(
+      before,
+      term.amount,
+      total,
+      written_amount(terms[..at], term.species),
+      term.amount.ratio(),
+    )
+    side[term.species] = total
+  }
+
+  side
+}
+
+pub fn amount_in(side: Side, species: Size) -> Fraction {
+  claim if side.get(species) is some(amount) { result == amount } else { result.is_zero() }
+
+  side.get(species) else Fraction.of(0)
+}
