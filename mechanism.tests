@@ -1,0 +1,77 @@
+import ./src/side { Side }
+
+fn Mechanism.spell(self, amounts: Side) -> Text {
+  amounts.map((index, amount) => "{amount} {@species[index].name}").join(" + ")
+}
+
+fn Mechanism.warning_lines(self) -> List<Text> {
+  @warnings.map(found => "{found.position.line}:{found.position.column}: {found.message}")
+}
+
+fn mistakes_in(source: Str) -> List<Text> {
+  _ = read(source) catch unreadable {
+    return unreadable.mistakes.map(
+      bad => "{bad.position.line}:{bad.position.column}: {bad.message}"
+    )
+  }
+
+  []
+}
+
+test "a mechanism lists its species and reactions" {
+  found = read("""
+    species O3, O1D = O  # Declared before they're used.
+    J1: O3 + hv -> O1D + O2 ; j = 3e-5
+
+    HO2 + HO2 -> H2O2 + 0.25 O2 + 3/4 O2 ; A = 3e-13, E = -460
+    species O2, HO2, H2O2
+    """)
+
+  expect found.species.map(species => species.name) == ["O3", "O1D", "O2", "HO2", "H2O2", "hv"]
+  expect found.species[5].kind == :photon
+  expect found.reactions.map(one => (one.label, one.position.line)) == [("J1", 2), ("", 4)]
+  expect found.spell(found.reactions[1].ingredients) == "2 HO2"
+  expect found.spell(found.reactions[1].products) == "1 H2O2 + 1 O2"
+  expect found.reactions[1].rate.map(parameter => parameter.value) == [3e-13, -460.0]
+  expect found.warnings.is_empty()
+}
+
+test "an empty text is an empty mechanism" {
+  found = read(each("", "\n", "# nothing yet"))
+  expect found.species.is_empty() and found.reactions.is_empty() and found.warnings.is_empty()
+}
+
+test "an undeclared name is never taken for a formula, and is reported once" {
+  found = read("species X = ?\nX -> ISOP ; k = 1\nISOP + M -> X + M ; k = 1")
+  expect found.species[1] == Species { name: "ISOP", kind: :chemical, formula: none }
+  expect found.warning_lines() == ["2:6: ISOP isn't declared, so its reactions are unchecked"]
+}
+
+test "warnings come in the order of the text" {
+  found = read("""
+    R1: A -> B
+    R1: B -> A ; k = 1
+    species A = CH3OH, B = CH4O, A = CH4O
+    """)
+
+  expect found.warning_lines() == [
+    "1:1: this reaction has no rate",
+    "2:1: the label R1 is already used on line 1",
+    "3:30: A is already declared on line 3",
+  ]
+
+  expect found.warnings.map(one => one.kind) == [:missing_rate, :repeated_label, :repeated_species]
+}
+
+test "a species can't have two formulas, and a built-in one can't have any" {
+  expect mistakes_in("species A = CO, B = ?\nspecies A = CO2, B = C, M = N2, hv = ?") == [
+    "2:9: A is already declared on line 1, with a different formula",
+    "2:18: B is already declared on line 1, with a different formula",
+    "2:25: M is built in, and can't be declared",
+    "2:33: hv is built in, and can't be declared",
+  ]
+}
+
+test "one bad line refuses the whole text" {
+  expect mistakes_in("A -> B\nB => C\nC -> D") == ["2:3: expected `+` or `->`"]
+}

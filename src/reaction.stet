@@ -1,0 +1,70 @@
+// A reaction as it was written, and what's worked out from that.
+
+import ./catalog { Catalog }
+import ./side { Side, Term }
+import ./syntax { Equation, Parameter, Position }
+import ./warning { Warning }
+
+// An equation whose names have been looked up. `label` is empty if it has none.
+pub data Written {
+  position: Position,
+  label: Text,
+  left: List<Term>,
+  right: List<Term>,
+  rate: List<Parameter>,
+}
+
+pub data Reaction {
+  position: Position,
+  label: Text,
+  // All that's on the left, even what comes out again on the right.
+  ingredients: Side,
+  products: Side,
+  rate: List<Parameter>,
+}
+
+pub fn Written.of(
+  equation: Equation,
+  edit known: Catalog,
+  edit warnings: List<Warning>,
+) -> Written {
+  Written {
+    position: equation.position,
+    label: equation.label else "",
+    left: look_up(equation.left, edit known, edit warnings),
+    right: look_up(equation.right, edit known, edit warnings),
+    rate: equation.rate,
+  }
+}
+
+fn look_up(terms: [syntax.Term], edit known: Catalog, edit warnings: List<Warning>) -> List<Term> {
+  terms.map(term => Term { species: known.index_of(term.name, edit warnings), amount: term.amount })
+}
+
+pub fn Reaction.of(written: Written) -> Reaction {
+  Reaction {
+    position: written.position,
+    label: written.label,
+    ingredients: side.add_up(written.left),
+    products: side.add_up(written.right),
+    rate: written.rate,
+  }
+}
+
+pub fn warnings_about(reactions: [Reaction]) -> List<Warning> {
+  var warnings = List<Warning>(), label_lines = Map<Text, Int>()
+  for Reaction { position, label, rate, .. } in reactions {
+    if label_lines.get(label) is some(first) {
+      message = "the label {label} is already used on line {first}"
+      warnings.push(Warning { position, kind: :repeated_label, message })
+    } else if not label.is_empty() {
+      label_lines[label] = position.line
+    }
+
+    if rate.is_empty() {
+      warnings.push(Warning { position, kind: :missing_rate, message: "this reaction has no rate" })
+    }
+  }
+
+  warnings
+}

@@ -1,0 +1,7 @@
+// What a chemist should look at in a text that could still be read.
+
+import ./syntax { Position }
+
+pub type WarningKind = undeclared_species | repeated_species | repeated_label | missing_rate
+
+pub data Warning { position: Position, kind: WarningKind, message: Text }
