@@ -1,0 +1,3 @@
+module mechanism-reader
+
+go 1.21

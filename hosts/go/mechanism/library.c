@@ -1,0 +1,2 @@
+#include "lib/mechanism_rt.c"
+#include "lib/mechanism_try.c"

@@ -1,0 +1,88 @@
+// Package mechanism reads lists of atmospheric reactions into exact coefficient tables.
+// The project's README.md has the syntax.
+package mechanism
+
+import (
+	"fmt"
+	"math/big"
+	"strings"
+)
+
+// A Mechanism is all that Read found. Its parts refer to species and reactions by their indexes
+// in Species and Reactions.
+type Mechanism struct {
+	Species   []Species
+	Reactions []Reaction
+	Warnings  []Warning // In the order of their positions.
+}
+
+// A Position counts from 1. Its column counts bytes.
+type Position struct{ Line, Column int }
+
+func (p Position) String() string { return fmt.Sprintf("%d:%d", p.Line, p.Column) }
+
+type SpeciesKind string
+
+const (
+	Chemical  SpeciesKind = "chemical"
+	ThirdBody SpeciesKind = "third body" // M
+	Photon    SpeciesKind = "photon"     // hv, which has no concentration
+)
+
+type Species struct {
+	Name string
+	Kind SpeciesKind
+	// Formula counts atoms by element. It's nil if it's unspecified, and empty for M and hv.
+	Formula map[string]int64
+}
+
+// A Term is the total amount of one species on one side of a reaction.
+type Term struct {
+	Species int
+	Amount  *big.Rat
+}
+
+// A Parameter is part of a reaction's rate. Text is the number as it was written.
+type Parameter struct {
+	Name, Text string
+	Value      float64
+}
+
+type Reaction struct {
+	Position    Position
+	Label       string // Empty if it has none.
+	Ingredients []Term // All that's on the left, even what comes out again on the right.
+	Products    []Term
+	Rate        []Parameter
+}
+
+type WarningKind string
+
+const (
+	UndeclaredSpecies WarningKind = "undeclared species"
+	RepeatedSpecies   WarningKind = "repeated species"
+	RepeatedLabel     WarningKind = "repeated label"
+	MissingRate       WarningKind = "missing rate"
+)
+
+type Warning struct {
+	Position Position
+	Kind     WarningKind
+	Message  string
+}
+
+type Mistake struct {
+	Position Position
+	Message  string
+}
+
+// An UnreadableError says why Read refused a text.
+type UnreadableError struct{ Mistakes []Mistake }
+
+func (e *UnreadableError) Error() string {
+	lines := make([]string, len(e.Mistakes))
+	for i, mistake := range e.Mistakes {
+		lines[i] = fmt.Sprintf("%v: %s", mistake.Position, mistake.Message)
+	}
+	return strings.Join(lines, "\n")
+}

@@ -1,0 +1,141 @@
+package mechanism
+
+// #cgo LDFLAGS: ${SRCDIR}/lib/libmechanism.a
+// #include <stdlib.h>
+// #include "lib/mechanism.h"
+import "C"
+
+import (
+	_ "embed"
+	"encoding/binary"
+	"fmt"
+	"math/big"
+	"runtime"
+	"unsafe"
+)
+
+// Go's build cache ignores an archive in LDFLAGS, and would miss a new build of it without this.
+//
+//go:embed lib/libmechanism.a
+var _ string
+
+// Read parses and checks the text of a mechanism. If the text has mistakes, the error is an
+// *UnreadableError. The result is ordinary Go data, and any number of goroutines may call at once.
+func Read(source []byte) (*Mechanism, error) {
+	// The reason why a call stopped is kept for each thread.
+	runtime.LockOSThread()
+	defer runtime.UnlockOSThread()
+
+	// Freeing the heap frees all that the call made, so the result is copied out first.
+	heap := (*C.mechanism_Heap)(C.calloc(1, C.sizeof_mechanism_Heap))
+	defer C.free(unsafe.Pointer(heap))
+	defer C.mechanism_free_heap(heap)
+
+	// Go sees a union as bytes, and might not align it in its own memory.
+	result := (*C.mechanism_MechanismOrUnreadable)(C.calloc(1, C.sizeof_mechanism_MechanismOrUnreadable))
+	defer C.free(unsafe.Pointer(result))
+
+	input := C.mechanism_Bytes{data: (*C.uint8_t)(unsafe.SliceData(source)), size: C.size_t(len(source))}
+	if C.mechanism_try_read(heap, input, result) != C.mechanism_RETURNED {
+		return nil, fmt.Errorf("the mechanism reader stopped: %s", C.GoString(C.mechanism_stopped()))
+	}
+	if result.kind == C.mechanism_MechanismOrUnreadable_failed {
+		mistakes := (*C.mechanism_Unreadable)(unsafe.Pointer(&result.anon0)).mistakes
+		return nil, &UnreadableError{convert(mistakes.data, mistakes.size, toMistake)}
+	}
+	return toMechanism((*C.mechanism_Mechanism)(unsafe.Pointer(&result.anon0))), nil
+}
+
+var speciesKinds = map[C.mechanism_SpeciesKind]SpeciesKind{
+	C.mechanism_SpeciesKind_chemical:   Chemical,
+	C.mechanism_SpeciesKind_third_body: ThirdBody,
+	C.mechanism_SpeciesKind_photon:     Photon,
+}
+
+var warningKinds = map[C.mechanism_WarningKind]WarningKind{
+	C.mechanism_WarningKind_undeclared_species: UndeclaredSpecies,
+	C.mechanism_WarningKind_repeated_species:   RepeatedSpecies,
+	C.mechanism_WarningKind_repeated_label:     RepeatedLabel,
+	C.mechanism_WarningKind_missing_rate:       MissingRate,
+}
+
+// convert copies one of the library's lists into Go's memory.
+func convert[From, To any](data *From, size C.size_t, convertItem func(*From) To) []To {
+	items := unsafe.Slice(data, size)
+	converted := make([]To, len(items))
+	for i := range items {
+		converted[i] = convertItem(&items[i])
+	}
+	return converted
+}
+
+func toMechanism(m *C.mechanism_Mechanism) *Mechanism {
+	return &Mechanism{
+		Species:   convert(m.species.data, m.species.size, toSpecies),
+		Reactions: convert(m.reactions.data, m.reactions.size, toReaction),
+		Warnings:  convert(m.warnings.data, m.warnings.size, toWarning),
+	}
+}
+
+func toSpecies(s *C.mechanism_Species) Species {
+	species := Species{Name: toString(s.name), Kind: speciesKinds[s.kind]}
+	if s.formula.is_some {
+		species.Formula = map[string]int64{}
+		for _, entry := range unsafe.Slice(s.formula.value.data, s.formula.value.size) {
+			species.Formula[toString(entry.key)] = int64(entry.value)
+		}
+	}
+	return species
+}
+
+func toReaction(r *C.mechanism_Reaction) Reaction {
+	return Reaction{
+		Position:    toPosition(r.position),
+		Label:       toString(r.label),
+		Ingredients: convert(r.ingredients.data, r.ingredients.size, toTerm),
+		Products:    convert(r.products.data, r.products.size, toTerm),
+		Rate:        convert(r.rate.data, r.rate.size, toParameter),
+	}
+}
+
+func toTerm(entry *C.mechanism_MapSizeFraction_Entry) Term {
+	return Term{Species: int(entry.key), Amount: toRat(entry.value)}
+}
+
+func toParameter(p *C.mechanism_Parameter) Parameter {
+	return Parameter{Name: toString(p.name), Text: toString(p.text), Value: float64(p.value)}
+}
+
+func toWarning(w *C.mechanism_Warning) Warning {
+	return Warning{Position: toPosition(w.position), Kind: warningKinds[w.kind], Message: toString(w.message)}
+}
+
+func toMistake(m *C.mechanism_Mistake) Mistake {
+	return Mistake{Position: toPosition(m.position), Message: toString(m.message)}
+}
+
+func toPosition(p C.mechanism_Position) Position {
+	return Position{Line: int(p.line), Column: int(p.column)}
+}
+
+func toString(text C.mechanism_Text) string {
+	return string(unsafe.Slice((*byte)(unsafe.Pointer(text.data)), text.size))
+}
+
+func toRat(f C.mechanism_Fraction) *big.Rat {
+	numerator := toInt(f.numerator.magnitude)
+	if f.numerator.negative {
+		numerator.Neg(numerator)
+	}
+	return new(big.Rat).SetFrac(numerator, toInt(f.denominator))
+}
+
+// toInt reads a number's 64-bit digits, of which the lowest comes first.
+func toInt(n C.mechanism_Nat) *big.Int {
+	limbs := unsafe.Slice(n.limbs.data, n.limbs.size)
+	bytes := make([]byte, 0, 8*len(limbs))
+	for i := len(limbs) - 1; i >= 0; i-- {
+		bytes = binary.BigEndian.AppendUint64(bytes, uint64(limbs[i]))
+	}
+	return new(big.Int).SetBytes(bytes)
+}

@@ -1,0 +1,91 @@
+package mechanism
+
+import (
+	"errors"
+	"fmt"
+	"reflect"
+	"sync"
+	"testing"
+)
+
+func mustRead(t *testing.T, source string) *Mechanism {
+	t.Helper()
+	m, err := Read([]byte(source))
+	if err != nil {
+		t.Fatal(err)
+	}
+	return m
+}
+
+// expectPrinted compares a value by how it prints, in which a fraction is a quotient.
+func expectPrinted(t *testing.T, got any, want string) {
+	t.Helper()
+	if text := fmt.Sprint(got); text != want {
+		t.Errorf("got  %s\nwant %s", text, want)
+	}
+}
+
+func TestSpeciesAndReactions(t *testing.T) {
+	m := mustRead(t, "species O3, X = ?\n J1: O3 + hv + M -> 0.35 X + M ; j = 3.0e-5, n = -2")
+	want := []Species{
+		{"O3", Chemical, map[string]int64{"O": 3}},
+		{"X", Chemical, nil},
+		{"hv", Photon, map[string]int64{}},
+		{"M", ThirdBody, map[string]int64{}},
+	}
+	if !reflect.DeepEqual(m.Species, want) {
+		t.Errorf("got %#v", m.Species)
+	}
+	r := m.Reactions[0]
+	expectPrinted(t, []any{r.Position, r.Label}, "[2:2 J1]")
+	expectPrinted(t, r.Ingredients, "[{0 1/1} {2 1/1} {3 1/1}]")
+	expectPrinted(t, r.Products, "[{1 7/20} {3 1/1}]")
+	expectPrinted(t, r.Rate, "[{j 3.0e-5 3e-05} {n -2 -2}]")
+}
+
+func TestLongAmountsArriveExactly(t *testing.T) {
+	const amount = "123456789012345678901234567890123456789012345678901/100000000000000000000000000000000"
+	expectPrinted(t, mustRead(t, "A -> "+amount+" B").Reactions[0].Products[0].Amount, amount)
+}
+
+func TestWarnings(t *testing.T) {
+	m := mustRead(t, "species A = ?, A = ?\nR: A -> B ; k = 1\nR: B -> A")
+	expectPrinted(t, m.Warnings, "[{1:16 repeated species A is already declared on line 1}"+
+		" {2:9 undeclared species B isn't declared, so its reactions are unchecked}"+
+		" {3:1 repeated label the label R is already used on line 2}"+
+		" {3:1 missing rate this reaction has no rate}]")
+}
+
+func TestMistakes(t *testing.T) {
+	m, err := Read([]byte("A -> B +\nA -> B\n# caf\xe9\nA\x00 -> B"))
+	var unreadable *UnreadableError
+	if m != nil || !errors.As(err, &unreadable) {
+		t.Fatalf("got %v and %v", m, err)
+	}
+	expectPrinted(t, err, "1:9: expected a species\n3:6: this isn't UTF-8\n4:2: expected `+` or `->`")
+}
+
+func TestNoText(t *testing.T) {
+	if m, err := Read(nil); err != nil || len(m.Reactions) != 0 {
+		t.Errorf("got %v and %v", m, err)
+	}
+}
+
+func TestManyGoroutines(t *testing.T) {
+	var group sync.WaitGroup
+	for worker := 1; worker <= 16; worker++ {
+		group.Add(1)
+		go func(worker int) {
+			defer group.Done()
+			for round := 0; round < 200; round++ {
+				m, err := Read([]byte(fmt.Sprintf("A -> %d/17 B", worker)))
+				if err != nil {
+					t.Error(err)
+					return
+				}
+				expectPrinted(t, m.Reactions[0].Products, fmt.Sprintf("[{1 %d/17}]", worker))
+			}
+		}(worker)
+	}
+	group.Wait()
+}
