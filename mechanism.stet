@@ -1,6 +1,7 @@
 // Reads the text of an atmospheric reaction mechanism. README.md has the syntax.
 
 import ./src/catalog { Catalog, Species }
+import ./src/changes { Change }
 import ./src/reaction { Reaction, Written }
 import ./src/syntax { Unreadable }
 import ./src/warning { Warning }
@@ -9,6 +10,8 @@ import ./src/warning { Warning }
 pub data Mechanism {
   species: List<Species>,
   reactions: List<Reaction>,
+  // The sparse table, in order of reaction and then of species.
+  changes: List<Change>,
   // In the order of their positions.
   warnings: List<Warning>,
 }
@@ -25,9 +28,23 @@ export fn read(source: [u8]) -> Mechanism fails Unreadable {
     }
   }
 
-  reactions = written.map(Reaction.of)
+  reactions = written.map(one => Reaction.of(one, known.species))
   warnings.append(reaction.warnings_about(reactions))
   warnings.sort_by(found => (found.position.line, found.position.column))
 
-  Mechanism { species: known.species, reactions, warnings }
+  Mechanism {
+    species: known.species,
+    reactions,
+    changes: tabulate(known.species, reactions),
+    warnings,
+  }
+}
+
+fn tabulate(species: [Species], reactions: [Reaction]) -> List<Change> {
+  var entries = List<Change>()
+  for index, one in reactions {
+    entries.append(changes.row(index, species, one.ingredients, one.products))
+  }
+
+  entries
 }

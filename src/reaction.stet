@@ -1,6 +1,7 @@
 // A reaction as it was written, and what's worked out from that.
 
-import ./catalog { Catalog }
+import ./catalog { Catalog, Species }
+import ./changes
 import ./side { Side, Term }
 import ./syntax { Equation, Parameter, Position }
 import ./warning { Warning }
@@ -20,6 +21,8 @@ pub data Reaction {
   // All that's on the left, even what comes out again on the right.
   ingredients: Side,
   products: Side,
+  // The species that take part without being gained or lost, in order.
+  assistants: List<Size>,
   rate: List<Parameter>,
 }
 
@@ -41,12 +44,20 @@ fn look_up(terms: [syntax.Term], edit known: Catalog, edit warnings: List<Warnin
   terms.map(term => Term { species: known.index_of(term.name, edit warnings), amount: term.amount })
 }
 
-pub fn Reaction.of(written: Written) -> Reaction {
+pub fn Reaction.of(written: Written, species: [Species]) -> Reaction {
+  // A species stays an ingredient whether or not it's on the right too.
+  claim every index: Size {
+    result.ingredients.has(index) == written.left.any(term => term.species == index)
+  }
+
+  ingredients = side.add_up(written.left)
+  products = side.add_up(written.right)
   Reaction {
     position: written.position,
     label: written.label,
-    ingredients: side.add_up(written.left),
-    products: side.add_up(written.right),
+    ingredients,
+    products,
+    assistants: changes.assistants(species, ingredients, products),
     rate: written.rate,
   }
 }

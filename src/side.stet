@@ -16,6 +16,12 @@ pub spec fn written_amount(terms: [Term], species: Int) -> Ratio {
   if last.species == species { before.plus(last.amount.ratio()) } else { before }
 }
 
+pub spec fn ratio_in(side: Side, species: Size) -> Ratio {
+  claim result.bottom > 0
+
+  if side.get(species) is some(amount) { amount.ratio() } else { Ratio { top: 0, bottom: 1 } }
+}
+
 pub fn add_up(terms: [Term]) -> Side {
   // No species is lost or made up, and no amount is rounded.
   claim every species: Size {
@@ -52,7 +58,7 @@ pub fn add_up(terms: [Term]) -> Side {
 }
 
 pub fn amount_in(side: Side, species: Size) -> Fraction {
-  claim if side.get(species) is some(amount) { result == amount } else { result.is_zero() }
+  claim result.ratio() == ratio_in(side, species)
 
   side.get(species) else Fraction.of(0)
 }

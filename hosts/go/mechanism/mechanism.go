@@ -13,6 +13,7 @@ import (
 type Mechanism struct {
 	Species   []Species
 	Reactions []Reaction
+	Changes   []Change  // The sparse table, in order of reaction and then of species.
 	Warnings  []Warning // In the order of their positions.
 }
 
@@ -53,7 +54,14 @@ type Reaction struct {
 	Label       string // Empty if it has none.
 	Ingredients []Term // All that's on the left, even what comes out again on the right.
 	Products    []Term
+	Assistants  []int // The species that take part without being gained or lost.
 	Rate        []Parameter
+}
+
+// A Change is a species that a reaction uses up or makes. Net is Gain minus Loss, and is never 0.
+type Change struct {
+	Reaction, Species int
+	Loss, Gain, Net   *big.Rat
 }
 
 type WarningKind string

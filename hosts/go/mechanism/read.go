@@ -73,6 +73,7 @@ func toMechanism(m *C.mechanism_Mechanism) *Mechanism {
 	return &Mechanism{
 		Species:   convert(m.species.data, m.species.size, toSpecies),
 		Reactions: convert(m.reactions.data, m.reactions.size, toReaction),
+		Changes:   convert(m.changes.data, m.changes.size, toChange),
 		Warnings:  convert(m.warnings.data, m.warnings.size, toWarning),
 	}
 }
@@ -94,9 +95,22 @@ func toReaction(r *C.mechanism_Reaction) Reaction {
 		Label:       toString(r.label),
 		Ingredients: convert(r.ingredients.data, r.ingredients.size, toTerm),
 		Products:    convert(r.products.data, r.products.size, toTerm),
+		Assistants:  convert(r.assistants.data, r.assistants.size, toIndex),
 		Rate:        convert(r.rate.data, r.rate.size, toParameter),
 	}
 }
+
+func toChange(c *C.mechanism_Change) Change {
+	return Change{
+		Reaction: int(c.reaction),
+		Species:  int(c.species),
+		Loss:     toRat(c.loss),
+		Gain:     toRat(c.gain),
+		Net:      toRat(c.net),
+	}
+}
+
+func toIndex(index *C.int64_t) int { return int(*index) }
 
 func toTerm(entry *C.mechanism_MapSizeFraction_Entry) Term {
 	return Term{Species: int(entry.key), Amount: toRat(entry.value)}

@@ -43,6 +43,14 @@ func TestSpeciesAndReactions(t *testing.T) {
 	expectPrinted(t, r.Rate, "[{j 3.0e-5 3e-05} {n -2 -2}]")
 }
 
+func TestTableAndAssistants(t *testing.T) {
+	m := mustRead(t, "A + N2 -> 1/4 A + B + N2\nB + hv ->")
+	expectPrinted(t, m.Changes, "[{0 0 1/1 1/4 -3/4} {0 2 0/1 1/1 1/1} {1 2 1/1 0/1 -1/1}]")
+	expectPrinted(t, m.Reactions[0].Ingredients, "[{0 1/1} {1 1/1}]")
+	expectPrinted(t, m.Reactions[0].Assistants, "[1]")
+	expectPrinted(t, m.Reactions[1].Assistants, "[3]")
+}
+
 func TestLongAmountsArriveExactly(t *testing.T) {
 	const amount = "123456789012345678901234567890123456789012345678901/100000000000000000000000000000000"
 	expectPrinted(t, mustRead(t, "A -> "+amount+" B").Reactions[0].Products[0].Amount, amount)
