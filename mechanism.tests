@@ -112,3 +112,35 @@ test "M and hv are never gained or lost" {
   expect found.assistant_names(0) == ["M", "hv"]
   expect found.table_lines() == ["0 A -1 +0 = -1", "0 B -0 +1 = 1"]
 }
+
+test "atoms are counted on each side, in exact fractions" {
+  found =
+    read("species O3, O2, CH4\nCH4 + 1/3 O3 + hv + M -> 0.1 O2 + 0.2 O2 + 0.2 O2 + CH4 ; k = 1")
+  expect found.reactions[0].balance == :balanced
+  expect found.reactions[0].atoms.map(count => "{count.element} {count.left} {count.right}")
+    == ["C 1 1", "H 4 4", "O 1 1"]
+  expect found.warnings.is_empty()
+}
+
+test "the smallest difference is unbalanced" {
+  found = read("species O, O3\nO -> 0.3333333333333333333333333 O3 ; k = 1")
+  expect found.reactions[0].balance == :unbalanced
+  expect found.warning_lines() == ["2:1: atoms don't balance: O 1 -> 0.9999999999999999999999999"]
+}
+
+test "an element on only one side is unbalanced, even if the atoms are as many" {
+  found = read("species CO, NO\nCO -> NO ; k = 1\n-> NO ; k = 1\nCO -> ; k = 1")
+  expect found.warning_lines() == [
+    "2:1: atoms don't balance: C 1 -> 0, N 0 -> 1",
+    "3:1: atoms don't balance: N 0 -> 1, O 0 -> 1",
+    "4:1: atoms don't balance: C 1 -> 0, O 1 -> 0",
+  ]
+}
+
+test "an unspecified formula makes a reaction unchecked, wherever it stands" {
+  equation = each("X -> NO", "NO -> NO + X", "NO + X -> NO + X", "X -> X")
+  found = read("species NO{each(", X = ?", "")}\n{equation} ; k = 1\nNO -> NO ; k = 1")
+  expect found.reactions.map(one => one.balance) == [:unchecked, :balanced]
+  expect found.reactions[0].atoms.is_empty()
+  expect found.warnings.all(one => one.kind == :undeclared_species)
+}

@@ -63,6 +63,22 @@ pub proof fn equality_is_transitive(a: Ratio, b: Ratio, c: Ratio) {
   prove (a.top * c.bottom) * b.bottom == (c.top * a.bottom) * b.bottom
 }
 
+// Comparing fractions in place of the ratios that they equal gives the same answer.
+pub proof fn comparison_is_exact(a: Fraction, b: Fraction, x: Ratio, y: Ratio) {
+  require a.is_exactly(x), b.is_exactly(y)
+  claim a.ratio().equals(b.ratio()) == x.equals(y)
+
+  if x.equals(y) {
+    equality_is_transitive(a.ratio(), x, y)
+    equality_is_transitive(a.ratio(), y, b.ratio())
+  }
+
+  if a.ratio().equals(b.ratio()) {
+    equality_is_transitive(x, a.ratio(), b.ratio())
+    equality_is_transitive(x, b.ratio(), y)
+  }
+}
+
 pub fn Fraction.of(whole: Int) -> Fraction {
   claim result.ratio() == Ratio { top: whole, bottom: 1 }
 

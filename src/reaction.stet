@@ -1,5 +1,6 @@
 // A reaction as it was written, and what's worked out from that.
 
+import ./balance { AtomCount, Balance }
 import ./catalog { Catalog, Species }
 import ./changes
 import ./side { Side, Term }
@@ -24,6 +25,9 @@ pub data Reaction {
   // The species that take part without being gained or lost, in order.
   assistants: List<Size>,
   rate: List<Parameter>,
+  balance: Balance,
+  // In order of symbol, and empty if the reaction is unchecked.
+  atoms: List<AtomCount>,
 }
 
 pub fn Written.of(
@@ -52,6 +56,7 @@ pub fn Reaction.of(written: Written, species: [Species]) -> Reaction {
 
   ingredients = side.add_up(written.left)
   products = side.add_up(written.right)
+  (verdict, atoms) = balance.audit(species, ingredients, products)
   Reaction {
     position: written.position,
     label: written.label,
@@ -59,12 +64,14 @@ pub fn Reaction.of(written: Written, species: [Species]) -> Reaction {
     products,
     assistants: changes.assistants(species, ingredients, products),
     rate: written.rate,
+    balance: verdict,
+    atoms,
   }
 }
 
 pub fn warnings_about(reactions: [Reaction]) -> List<Warning> {
   var warnings = List<Warning>(), label_lines = Map<Text, Int>()
-  for Reaction { position, label, rate, .. } in reactions {
+  for Reaction { position, label, rate, balance: verdict, atoms, .. } in reactions {
     if label_lines.get(label) is some(first) {
       message = "the label {label} is already used on line {first}"
       warnings.push(Warning { position, kind: :repeated_label, message })
@@ -74,6 +81,16 @@ pub fn warnings_about(reactions: [Reaction]) -> List<Warning> {
 
     if rate.is_empty() {
       warnings.push(Warning { position, kind: :missing_rate, message: "this reaction has no rate" })
+    }
+
+    if verdict is :unbalanced {
+      uneven = atoms.filter(count => not count.is_even())
+      details = uneven.map(count => "{count.element} {count.left} -> {count.right}").join(", ")
+      warnings.push(Warning {
+        position,
+        kind: :unbalanced,
+        message: "atoms don't balance: {details}",
+      })
     }
   }
 

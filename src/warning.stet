@@ -2,6 +2,11 @@
 
 import ./syntax { Position }
 
-pub type WarningKind = undeclared_species | repeated_species | repeated_label | missing_rate
+pub type WarningKind =
+  | undeclared_species
+  | repeated_species
+  | repeated_label
+  | missing_rate
+  | unbalanced
 
 pub data Warning { position: Position, kind: WarningKind, message: Text }

@@ -56,6 +56,21 @@ type Reaction struct {
 	Products    []Term
 	Assistants  []int // The species that take part without being gained or lost.
 	Rate        []Parameter
+	Balance     Balance
+	Atoms       []AtomCount // In order of symbol, and empty if the reaction is unchecked.
+}
+
+type Balance string
+
+const (
+	Balanced   Balance = "balanced"
+	Unbalanced Balance = "unbalanced"
+	Unchecked  Balance = "unchecked" // One of its formulas is unspecified.
+)
+
+type AtomCount struct {
+	Element     string
+	Left, Right *big.Rat
 }
 
 // A Change is a species that a reaction uses up or makes. Net is Gain minus Loss, and is never 0.
@@ -71,6 +86,7 @@ const (
 	RepeatedSpecies   WarningKind = "repeated species"
 	RepeatedLabel     WarningKind = "repeated label"
 	MissingRate       WarningKind = "missing rate"
+	UnbalancedAtoms   WarningKind = "unbalanced atoms"
 )
 
 type Warning struct {

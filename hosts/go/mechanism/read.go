@@ -57,6 +57,13 @@ var warningKinds = map[C.mechanism_WarningKind]WarningKind{
 	C.mechanism_WarningKind_repeated_species:   RepeatedSpecies,
 	C.mechanism_WarningKind_repeated_label:     RepeatedLabel,
 	C.mechanism_WarningKind_missing_rate:       MissingRate,
+	C.mechanism_WarningKind_unbalanced:         UnbalancedAtoms,
+}
+
+var balances = map[C.mechanism_Balance]Balance{
+	C.mechanism_Balance_balanced:   Balanced,
+	C.mechanism_Balance_unbalanced: Unbalanced,
+	C.mechanism_Balance_unchecked:  Unchecked,
 }
 
 // convert copies one of the library's lists into Go's memory.
@@ -97,6 +104,8 @@ func toReaction(r *C.mechanism_Reaction) Reaction {
 		Products:    convert(r.products.data, r.products.size, toTerm),
 		Assistants:  convert(r.assistants.data, r.assistants.size, toIndex),
 		Rate:        convert(r.rate.data, r.rate.size, toParameter),
+		Balance:     balances[r.balance],
+		Atoms:       convert(r.atoms.data, r.atoms.size, toAtomCount),
 	}
 }
 
@@ -108,6 +117,10 @@ func toChange(c *C.mechanism_Change) Change {
 		Gain:     toRat(c.gain),
 		Net:      toRat(c.net),
 	}
+}
+
+func toAtomCount(count *C.mechanism_AtomCount) AtomCount {
+	return AtomCount{Element: toString(count.element), Left: toRat(count.left), Right: toRat(count.right)}
 }
 
 func toIndex(index *C.int64_t) int { return int(*index) }

@@ -51,6 +51,14 @@ func TestTableAndAssistants(t *testing.T) {
 	expectPrinted(t, m.Reactions[1].Assistants, "[3]")
 }
 
+func TestBalance(t *testing.T) {
+	m := mustRead(t, "species O, O3, NO, X = ?\nO -> 1/3 O3 ; k = 1\nNO -> 0.5 O ; k = 1\nX -> O ; k = 1")
+	for i, want := range []string{"balanced [{O 1/1 1/1}]", "unbalanced [{N 1/1 0/1} {O 1/1 1/2}]", "unchecked []"} {
+		expectPrinted(t, fmt.Sprintf("%v %v", m.Reactions[i].Balance, m.Reactions[i].Atoms), want)
+	}
+	expectPrinted(t, m.Warnings, "[{3:1 unbalanced atoms atoms don't balance: N 1 -> 0, O 1 -> 0.5}]")
+}
+
 func TestLongAmountsArriveExactly(t *testing.T) {
 	const amount = "123456789012345678901234567890123456789012345678901/100000000000000000000000000000000"
 	expectPrinted(t, mustRead(t, "A -> "+amount+" B").Reactions[0].Products[0].Amount, amount)

@@ -1,0 +1,133 @@
+// Counts the atoms on each side of a reaction.
+
+import ./catalog { Species }
+import ./fraction { Fraction, Ratio }
+import ./side { Side }
+
+pub type Balance = balanced | unbalanced | unchecked
+
+pub data AtomCount { element: Text, left: Fraction, right: Fraction }
+
+spec fn atoms_per_molecule(species: [Species], index: Size, element: Str) -> Int {
+  one = species.get(index) else return 0
+  atoms = one.formula else return 0
+  atoms.get(element) else 0
+}
+
+// The sum, over a side's terms, of each amount times the atoms in one molecule.
+pub spec fn atoms_in(terms: [MapEntry<Size, Fraction>], species: [Species], element: Str) -> Ratio {
+  claim result.bottom > 0
+
+  last = terms.last() else return Ratio { top: 0, bottom: 1 }
+  before = atoms_in(terms[..terms.size - 1], species, element)
+  before.plus(last.value.ratio().times(atoms_per_molecule(species, last.key, element)))
+}
+
+pub spec fn is_conserved(element: Str, species: [Species], left: Side, right: Side) -> Bool {
+  atoms_in(left.entry_list(), species, element)
+    .equals(atoms_in(right.entry_list(), species, element))
+}
+
+pub spec fn has_unspecified(amounts: Side, species: [Species]) -> Bool {
+  any index, _ in amounts { index >= species.size or species[index].formula is none }
+}
+
+pub spec fn is_right(balance: Balance, species: [Species], left: Side, right: Side) -> Bool {
+  if has_unspecified(left, species) or has_unspecified(right, species) {
+    return balance is :unchecked
+  }
+
+  if every element: Text { is_conserved(element, species, left, right) } {
+    balance is :balanced
+  } else {
+    balance is :unbalanced
+  }
+}
+
+pub spec fn AtomCount.is_exact(self, species: [Species], left: Side, right: Side) -> Bool {
+  @left.is_exactly(atoms_in(left.entry_list(), species, @element))
+    and @right.is_exactly(atoms_in(right.entry_list(), species, @element))
+}
+
+// Returns the verdict, and a count for each element in order of its symbol. An unchecked reaction
+// has no counts, since those of its known species alone would mislead.
+pub fn audit(species: [Species], left: Side, right: Side) -> (Balance, List<AtomCount>) {
+  claim is_right(result.0, species, left, right)
+  claim every count in result.1 { count.is_exact(species, left, right) }
+
+  var elements = elements_in(left, species) else return (:unchecked, [])
+  elements.append(elements_in(right, species) else return (:unchecked, []))
+  elements.sort()
+  elements.dedup()
+
+  counts = elements.map(element => AtomCount.of(element, species, left, right))
+  prove every element: Text {
+    elements.has(element) or is_conserved(element, species, left, right)
+  }
+
+  (if counts.all(count => count.is_even()) { :balanced } else { :unbalanced }, counts)
+}
+
+fn AtomCount.of(element: Str, species: [Species], left: Side, right: Side) -> AtomCount {
+  claim result.element == element and result.is_exact(species, left, right)
+  claim result.is_even() == is_conserved(element, species, left, right) by {
+    fraction.comparison_is_exact(
+      result.left,
+      result.right,
+      atoms_in(left.entry_list(), species, element),
+      atoms_in(right.entry_list(), species, element),
+    )
+  }
+
+  AtomCount {
+    element,
+    left: count_atoms(left, species, element),
+    right: count_atoms(right, species, element),
+  }
+}
+
+pub fn AtomCount.is_even(self) -> Bool { @left.equals(@right) }
+
+// Returns none if a formula is unspecified.
+fn elements_in(amounts: Side, species: [Species]) -> List<Text>? {
+  claim (result is none) == has_unspecified(amounts, species)
+  claim if result is some(elements) {
+    every element: Text {
+      elements.has(element) or atoms_in(amounts.entry_list(), species, element).top == 0
+    }
+  }
+
+  var elements = List<Text>()
+  for at, term in amounts.entry_list() {
+    invariant every element: Text {
+      elements.has(element) or atoms_in(amounts.entry_list()[..at], species, element).top == 0
+    }
+
+    elements.append((try species[term.key].formula).keys())
+  }
+
+  elements
+}
+
+fn count_atoms(amounts: Side, species: [Species], element: Str) -> Fraction {
+  claim result.is_exactly(atoms_in(amounts.entry_list(), species, element))
+
+  var total = Fraction.of(0)
+  for at, term in amounts.entry_list() {
+    invariant total.is_exactly(atoms_in(amounts.entry_list()[..at], species, element))
+
+    formula = species[term.key].formula else panic("only a checked reaction's atoms are counted")
+    atoms = term.value.times(formula.get(element) else 0)
+    sum = total.plus(atoms)
+    proof fraction.sum_is_exact(
+      total,
+      atoms,
+      sum,
+      atoms_in(amounts.entry_list()[..at], species, element),
+      term.value.ratio().times(atoms_per_molecule(species, term.key, element)),
+    )
+    total = sum
+  }
+
+  total
+}
