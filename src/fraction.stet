@@ -42,6 +42,45 @@ pub spec fn Fraction.is_exactly(self, ratio: Ratio) -> Bool {
   ratio.bottom > 0 and @ratio().equals(ratio)
 }
 
+pub spec data Weights { top: Int, bottom: Int }
+
+// Two numbers have no common factor exactly when some weighted sum of them is 1.
+pub spec fn Fraction.is_reduced(self) -> Bool {
+  any weights: Weights { @weighted_sum(weights) == 1 }
+}
+
+pub spec fn Fraction.weighted_sum(self, weights: Weights) -> Int {
+  weights.top * @numerator.value() + weights.bottom * @denominator.value()
+}
+
+proof fn weights_show_reduced(fraction: Fraction, weights: Weights) {
+  require fraction.weighted_sum(weights) == 1
+  claim fraction.is_reduced()
+}
+
+// A number has only one form in lowest terms.
+pub proof fn reduced_form_is_unique(a: Fraction, b: Fraction) {
+  require a.is_reduced(), b.is_reduced(), a.ratio().equals(b.ratio())
+  claim a == b
+
+  denominator_is_smallest(a, b)
+  denominator_is_smallest(b, a)
+  prove a.numerator.value() == b.numerator.value()
+  a.numerator.equals_by_value(b.numerator)
+  a.denominator.equals_by_value(b.denominator)
+}
+
+proof fn denominator_is_smallest(a: Fraction, b: Fraction) {
+  require a.is_reduced(), a.ratio().equals(b.ratio())
+  claim a.denominator.value() <= b.denominator.value()
+
+  prove every weights: Weights {
+    if a.weighted_sum(weights) == 1 { a.denominator.value() <= b.denominator.value() }
+  } by {
+    prove b.denominator.value() == a.denominator.value() * b.weighted_sum(weights)
+  }
+}
+
 // Adding fractions in place of the ratios that they equal gives the same sum.
 pub proof fn sum_is_exact(a: Fraction, b: Fraction, sum: Fraction, x: Ratio, y: Ratio) {
   require a.is_exactly(x), b.is_exactly(y), sum.is_exactly(a.ratio().plus(b.ratio()))
@@ -108,6 +147,7 @@ pub fn Fraction.equals(self, other: Fraction) -> Bool {
 
 pub fn Fraction.plus(self, other: Fraction) -> Fraction {
   claim result.is_exactly(@ratio().plus(other.ratio()))
+  claim result.is_reduced()
 
   numerator = scale(@numerator, other.denominator).add(scale(other.numerator, @denominator))
   reduce(numerator, @denominator.mul(other.denominator))
@@ -125,21 +165,44 @@ pub fn Fraction.times(self, factor: Int) -> Fraction {
   reduce(@numerator.mul_int(factor), @denominator)
 }
 
+// How the two numbers that Euclid's algorithm began with are made from the two that it has now.
+spec data Mix { p: Int, q: Int, r: Int, s: Int }
+
+spec fn Mix.determinant(self) -> Int { @p * @s - @q * @r }
+
 fn reduce(numerator: Integer, denominator: Nat) -> Fraction {
   require not denominator.is_zero()
   claim result.is_exactly(Ratio { top: numerator.value(), bottom: denominator.value() })
+  claim result.is_reduced()
 
-  common = numerator.magnitude.gcd(denominator)
-  top = divide(numerator.magnitude, common)
-  bottom = divide(denominator, common)
+  // This is Euclid's algorithm, written out because big's gcd isn't proved.
+  var a = numerator.magnitude, b = denominator
+  spec var mix = Mix { p: 1, q: 0, r: 0, s: 1 }
+  while not b.is_zero() {
+    invariant numerator.magnitude.value() == mix.p * a.value() + mix.q * b.value()
+    invariant denominator.value() == mix.r * a.value() + mix.s * b.value()
+    invariant mix.determinant() == 1 or mix.determinant() == -1
 
-  // The library's gcd isn't proved, so this is what keeps a fault in it from changing a number.
-  if not top.remainder.is_zero() or not bottom.remainder.is_zero() { panic("gcd isn't a divisor") }
-
-  Fraction {
-    numerator: Integer.from_sign_and_magnitude(numerator.negative, top.quotient),
-    denominator: bottom.quotient,
+    step = divide(a, b)
+    spec times = step.quotient.value()
+    spec mix = Mix { p: mix.p * times + mix.q, q: mix.p, r: mix.r * times + mix.s, s: mix.r }
+    a = replace(edit b, step.remainder)
   }
+
+  top = divide(numerator.magnitude, a).quotient
+  reduced = Fraction {
+    numerator: Integer.from_sign_and_magnitude(numerator.negative, top),
+    denominator: divide(denominator, a).quotient,
+  }
+
+  prove top.value() == mix.p and reduced.denominator.value() == mix.r
+  spec sign = mix.determinant()
+  proof weights_show_reduced(reduced, Weights {
+    top: if numerator.negative { -sign * mix.s } else { sign * mix.s },
+    bottom: -sign * mix.q,
+  })
+
+  reduced
 }
 
 fn divide(number: Nat, divisor: Nat) -> big.NatDivision {
