@@ -2,6 +2,7 @@
 
 import ./src/catalog { Catalog, Species }
 import ./src/changes { Change }
+import ./src/duplicates { Duplicate }
 import ./src/reaction { Reaction, Written }
 import ./src/syntax { Unreadable }
 import ./src/warning { Warning }
@@ -12,6 +13,8 @@ pub data Mechanism {
   reactions: List<Reaction>,
   // The sparse table, in order of reaction and then of species.
   changes: List<Change>,
+  // A duplicate is still in `reactions` and `changes`.
+  duplicates: List<Duplicate>,
   // In the order of their positions.
   warnings: List<Warning>,
 }
@@ -29,13 +32,16 @@ export fn read(source: [u8]) -> Mechanism fails Unreadable {
   }
 
   reactions = written.map(one => Reaction.of(one, known.species))
+  repeats = duplicates.find(reactions)
   warnings.append(reaction.warnings_about(reactions))
+  warnings.append(repeats.map(repeat => repeat.warning(reactions)))
   warnings.sort_by(found => (found.position.line, found.position.column))
 
   Mechanism {
     species: known.species,
     reactions,
     changes: tabulate(known.species, reactions),
+    duplicates: repeats,
     warnings,
   }
 }

@@ -144,3 +144,39 @@ test "an unspecified formula makes a reaction unchecked, wherever it stands" {
   expect found.reactions[0].atoms.is_empty()
   expect found.warnings.all(one => one.kind == :undeclared_species)
 }
+
+test "the same reaction is a duplicate however it's written" {
+  again = each(
+    "B + 2 A -> 1/3 D + 0.5 C ; k = 1",
+    "A + B + A -> 2/6 D + .50 C ; k = 1",
+    "other: 2A+B->0.2C+1/3D+0.3C ; j = 2",
+  )
+
+  found = read("2 A + B -> 0.5 C + 1/3 D ; k = 1\n{again}\nspecies A = ?, B = ?, C = ?, D = ?")
+  expect found.duplicates == [Duplicate { reaction: 1, original: 0 }]
+  expect found.warning_lines() == ["2:1: this is a duplicate of the reaction on line 1"]
+  expect found.changes.count(change => change.reaction == 1) == 4
+}
+
+test "reactions with the same net effect or the same species aren't duplicates" {
+  other = each(
+    "C -> A + B",
+    "A -> B + C",
+    "2 A + 2 B -> 2 C",
+    "A + B -> 1.00000000000000000000001 C",
+    "A + B + M -> C + M",
+    "A + B + hv -> C",
+    "A + B + D -> C + D",
+    "a + B -> C",
+  )
+
+  expect read("A + B -> C\n{other}").duplicates.is_empty()
+}
+
+test "every repeat points to the first" {
+  expect read("X -> Y\nA + B ->\nB + A ->\nX -> Y\nA + B ->").duplicates == [
+    Duplicate { reaction: 2, original: 1 },
+    Duplicate { reaction: 3, original: 0 },
+    Duplicate { reaction: 4, original: 1 },
+  ]
+}

@@ -62,3 +62,25 @@ pub fn amount_in(side: Side, species: Size) -> Fraction {
 
   side.get(species) else Fraction.of(0)
 }
+
+pub spec fn lists_in_order(terms: [Term], side: Side) -> Bool {
+  terms.strictly_sorted((a, b) => a.species < b.species)
+    and every term in terms { side.get(term.species) == term.amount }
+    and every species, _ in side { terms.any(term => term.species == species) }
+}
+
+// Returns a form of the side that can be a key in a Map.
+pub fn sorted_terms(side: Side) -> List<Term> {
+  claim lists_in_order(result, side)
+
+  side.keys().sorted().map(species => Term { species, amount: side[species] })
+}
+
+pub proof fn sorted_terms_identify(a: Side, b: Side, a_terms: [Term], b_terms: [Term]) {
+  require lists_in_order(a_terms, a), lists_in_order(b_terms, b)
+  claim (a_terms == b_terms) == (a == b)
+
+  if a == b {
+    same_members_sorted(a_terms, b_terms, (x, y) => x.species < y.species)
+  }
+}

@@ -8,5 +8,6 @@ pub type WarningKind =
   | repeated_label
   | missing_rate
   | unbalanced
+  | duplicate
 
 pub data Warning { position: Position, kind: WarningKind, message: Text }

@@ -11,10 +11,11 @@ import (
 // A Mechanism is all that Read found. Its parts refer to species and reactions by their indexes
 // in Species and Reactions.
 type Mechanism struct {
-	Species   []Species
-	Reactions []Reaction
-	Changes   []Change  // The sparse table, in order of reaction and then of species.
-	Warnings  []Warning // In the order of their positions.
+	Species    []Species
+	Reactions  []Reaction
+	Changes    []Change    // The sparse table, in order of reaction and then of species.
+	Duplicates []Duplicate // A duplicate is still in Reactions and Changes.
+	Warnings   []Warning   // In the order of their positions.
 }
 
 // A Position counts from 1. Its column counts bytes.
@@ -79,6 +80,9 @@ type Change struct {
 	Loss, Gain, Net   *big.Rat
 }
 
+// A Duplicate has the same ingredients and products as Original, which is the first to have them.
+type Duplicate struct{ Reaction, Original int }
+
 type WarningKind string
 
 const (
@@ -87,6 +91,7 @@ const (
 	RepeatedLabel     WarningKind = "repeated label"
 	MissingRate       WarningKind = "missing rate"
 	UnbalancedAtoms   WarningKind = "unbalanced atoms"
+	DuplicateReaction WarningKind = "duplicate reaction"
 )
 
 type Warning struct {

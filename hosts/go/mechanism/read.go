@@ -58,6 +58,7 @@ var warningKinds = map[C.mechanism_WarningKind]WarningKind{
 	C.mechanism_WarningKind_repeated_label:     RepeatedLabel,
 	C.mechanism_WarningKind_missing_rate:       MissingRate,
 	C.mechanism_WarningKind_unbalanced:         UnbalancedAtoms,
+	C.mechanism_WarningKind_duplicate:          DuplicateReaction,
 }
 
 var balances = map[C.mechanism_Balance]Balance{
@@ -78,10 +79,11 @@ func convert[From, To any](data *From, size C.size_t, convertItem func(*From) To
 
 func toMechanism(m *C.mechanism_Mechanism) *Mechanism {
 	return &Mechanism{
-		Species:   convert(m.species.data, m.species.size, toSpecies),
-		Reactions: convert(m.reactions.data, m.reactions.size, toReaction),
-		Changes:   convert(m.changes.data, m.changes.size, toChange),
-		Warnings:  convert(m.warnings.data, m.warnings.size, toWarning),
+		Species:    convert(m.species.data, m.species.size, toSpecies),
+		Reactions:  convert(m.reactions.data, m.reactions.size, toReaction),
+		Changes:    convert(m.changes.data, m.changes.size, toChange),
+		Duplicates: convert(m.duplicates.data, m.duplicates.size, toDuplicate),
+		Warnings:   convert(m.warnings.data, m.warnings.size, toWarning),
 	}
 }
 
@@ -121,6 +123,10 @@ func toChange(c *C.mechanism_Change) Change {
 
 func toAtomCount(count *C.mechanism_AtomCount) AtomCount {
 	return AtomCount{Element: toString(count.element), Left: toRat(count.left), Right: toRat(count.right)}
+}
+
+func toDuplicate(d *C.mechanism_Duplicate) Duplicate {
+	return Duplicate{Reaction: int(d.reaction), Original: int(d.original)}
 }
 
 func toIndex(index *C.int64_t) int { return int(*index) }

@@ -59,6 +59,12 @@ func TestBalance(t *testing.T) {
 	expectPrinted(t, m.Warnings, "[{3:1 unbalanced atoms atoms don't balance: N 1 -> 0, O 1 -> 0.5}]")
 }
 
+func TestDuplicates(t *testing.T) {
+	m := mustRead(t, "species NO, O3, NO2, O2\nNO + O3 -> NO2 + O2 ; k = 1\nO3 + NO -> O2 + NO2 ; k = 2")
+	expectPrinted(t, m.Duplicates, "[{1 0}]")
+	expectPrinted(t, m.Warnings, "[{3:1 duplicate reaction this is a duplicate of the reaction on line 2}]")
+}
+
 func TestLongAmountsArriveExactly(t *testing.T) {
 	const amount = "123456789012345678901234567890123456789012345678901/100000000000000000000000000000000"
 	expectPrinted(t, mustRead(t, "A -> "+amount+" B").Reactions[0].Products[0].Amount, amount)

@@ -1,0 +1,84 @@
+// Finds the reactions that were written more than once.
+
+import ./reaction { Reaction }
+import ./side { Term }
+import ./warning { Warning }
+
+// `original` is the first reaction with the same ingredients and products.
+pub data Duplicate { reaction: Size, original: Size }
+
+// Sides are `==` whatever their order. Labels and rates play no part.
+pub spec fn are_same(a: Reaction, b: Reaction) -> Bool {
+  a.ingredients == b.ingredients and a.products == b.products
+}
+
+pub spec fn Duplicate.is_right(self, reactions: [Reaction]) -> Bool {
+  @original < @reaction < reactions.size
+    and are_same(reactions[@original], reactions[@reaction])
+    and every earlier in 0..@original { not are_same(reactions[earlier], reactions[@reaction]) }
+}
+
+pub spec fn has_every_repeat(found: [Duplicate], reactions: [Reaction]) -> Bool {
+  every later in 0..reactions.size {
+    every earlier in 0..later {
+      if are_same(reactions[earlier], reactions[later]) { found.any(one => one.reaction == later) }
+    }
+  }
+}
+
+pub fn find(reactions: [Reaction]) -> List<Duplicate> {
+  claim every one in result { one.is_right(reactions) }
+  claim has_every_repeat(result, reactions)
+
+  keys = reactions.map(one => (side.sorted_terms(one.ingredients), side.sorted_terms(one.products)))
+  prove every i in 0..keys.size {
+    every j in 0..keys.size { (keys[i] == keys[j]) == are_same(reactions[i], reactions[j]) }
+  } by {
+    side.sorted_terms_identify(
+      reactions[i].ingredients,
+      reactions[j].ingredients,
+      keys[i].0,
+      keys[j].0,
+    )
+    side.sorted_terms_identify(reactions[i].products, reactions[j].products, keys[i].1, keys[j].1)
+  }
+
+  repeats_in(keys)
+}
+
+pub fn Duplicate.warning(self, reactions: [Reaction]) -> Warning {
+  message = "this is a duplicate of the reaction on line {reactions[@original].position.line}"
+  Warning { position: reactions[@reaction].position, kind: :duplicate, message }
+}
+
+type SortedSides = (List<Term>, List<Term>)
+
+fn repeats_in(keys: [SortedSides]) -> List<Duplicate> {
+  claim every one in result {
+    one.original < one.reaction < keys.size
+      and keys[one.original] == keys[one.reaction]
+      and every earlier in 0..one.original { keys[earlier] != keys[one.reaction] }
+  }
+
+  claim every later in 0..keys.size {
+    every earlier in 0..later {
+      if keys[earlier] == keys[later] { result.any(one => one.reaction == later) }
+    }
+  }
+
+  var originals = Map<SortedSides, Size>(), found = List<Duplicate>()
+  for index, key in keys {
+    invariant every done in 0..index { originals.has(keys[done]) }
+    invariant every seen, first in originals {
+      first < index and keys[first] == seen and every earlier in 0..first { keys[earlier] != seen }
+    }
+
+    if originals.get(key) is some(original) {
+      found.push(Duplicate { reaction: index, original })
+    } else {
+      originals[key] = index
+    }
+  }
+
+  found
+}
