@@ -5,6 +5,7 @@ import ./src/changes { Change }
 import ./src/duplicates { Duplicate }
 import ./src/reaction { Reaction, Written }
 import ./src/syntax { Unreadable }
+import ./src/tidy
 import ./src/warning { Warning }
 
 // Species and reactions refer to each other by their indexes in these lists.
@@ -17,6 +18,8 @@ pub data Mechanism {
   duplicates: List<Duplicate>,
   // In the order of their positions.
   warnings: List<Warning>,
+  // The text with even spacing, on the same lines.
+  tidy: Text,
 }
 
 // Fails if any line can't be read, since a solver would run happily without that reaction.
@@ -43,6 +46,7 @@ export fn read(source: [u8]) -> Mechanism fails Unreadable {
     changes: tabulate(known.species, reactions),
     duplicates: repeats,
     warnings,
+    tidy: tidy.write(lines),
   }
 }
 

@@ -84,6 +84,7 @@ func toMechanism(m *C.mechanism_Mechanism) *Mechanism {
 		Changes:    convert(m.changes.data, m.changes.size, toChange),
 		Duplicates: convert(m.duplicates.data, m.duplicates.size, toDuplicate),
 		Warnings:   convert(m.warnings.data, m.warnings.size, toWarning),
+		Tidy:       toString(m.tidy),
 	}
 }
 

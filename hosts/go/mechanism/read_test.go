@@ -65,6 +65,10 @@ func TestDuplicates(t *testing.T) {
 	expectPrinted(t, m.Warnings, "[{3:1 duplicate reaction this is a duplicate of the reaction on line 2}]")
 }
 
+func TestTidy(t *testing.T) {
+	expectPrinted(t, mustRead(t, " A+B->2C;k=1#Å").Tidy, "A + B -> 2 C ; k = 1  #Å\n")
+}
+
 func TestLongAmountsArriveExactly(t *testing.T) {
 	const amount = "123456789012345678901234567890123456789012345678901/100000000000000000000000000000000"
 	expectPrinted(t, mustRead(t, "A -> "+amount+" B").Reactions[0].Products[0].Amount, amount)

@@ -1,0 +1,78 @@
+// Rewrites a mechanism with even spacing. Only whitespace changes, so numbers keep their
+// significant figures, and everything stays on the line that its warnings name.
+
+import ./syntax { Declaration, Equation, Line, Term }
+
+// A longer label or equation sticks out, rather than push all of its neighbors to the right.
+const max_label_width = 24
+const max_equation_width = 64
+
+// The widths that line up a run of reactions. A label's includes its colon and a space.
+type Columns { label: Size, equation: Size }
+
+pub fn write(lines: [Line]) -> Text {
+  var text = ""
+  for run in lines.chunks_by(line => line.statement is :reaction(_)) {
+    columns = Columns.fitting(run)
+    for line in run { text.add("{line_text(line, columns)}\n") }
+  }
+
+  text
+}
+
+fn Columns.fitting(lines: [Line]) -> Columns {
+  var columns = Columns { label: 0, equation: 0 }
+  for line in lines {
+    :reaction(equation) = line.statement else continue
+    label_width = label_text(equation).size
+    equation_width = equation_text(equation).size
+    if label_width <= max_label_width { columns.label = max(columns.label, label_width) }
+    if equation_width <= max_equation_width {
+      columns.equation = max(columns.equation, equation_width)
+    }
+  }
+
+  columns
+}
+
+fn line_text(line: Line, columns: Columns) -> Text {
+  code = match line.statement {
+    :blank => ""
+    :species(declarations) => "species {declarations.map(declaration_text).join(", ")}"
+    :reaction(equation) => reaction_text(equation, columns)
+  }
+
+  comment = line.comment else return code
+  "{code}{if code.is_empty() { "" } else { "  " }}#{comment.trim_end()}"
+}
+
+fn declaration_text(declaration: Declaration) -> Text {
+  written = declaration.written else return declaration.name.text
+  "{declaration.name.text} = {written}"
+}
+
+fn reaction_text(equation: Equation, columns: Columns) -> Text {
+  start = label_text(equation).pad_end(columns.label) + equation_text(equation)
+  if equation.rate.is_empty() { return start }
+
+  rate = equation.rate.map(parameter => "{parameter.name} = {parameter.text}").join(", ")
+  "{start.pad_end(columns.label + columns.equation)} ; {rate}"
+}
+
+fn label_text(equation: Equation) -> Text {
+  if equation.label is some(label) { "{label}: " } else { "" }
+}
+
+fn equation_text(equation: Equation) -> Text {
+  "{side_text(equation.left)} -> {side_text(equation.right)}".trim()
+}
+
+fn side_text(terms: [Term]) -> Text {
+  terms
+    .map(term => if term.written.is_empty() {
+      "{term.name.text}"
+    } else {
+      "{term.written} {term.name.text}"
+    })
+    .join(" + ")
+}
