@@ -24,6 +24,22 @@ pub data Mechanism {
 
 // Fails if any line can't be read, since a solver would run happily without that reaction.
 export fn read(source: [u8]) -> Mechanism fails Unreadable {
+  claim if succeeds {
+    every one in result.reactions { one.is_judged_rightly(result.species) }
+  }
+
+  claim if succeeds {
+    is_table_of(result.changes, result.species, result.reactions)
+  }
+
+  claim if succeeds {
+    every repeat in result.duplicates { repeat.is_right(result.reactions) }
+  }
+
+  claim if succeeds {
+    duplicates.has_every_repeat(result.duplicates, result.reactions)
+  }
+
   lines = syntax.parse(source)
 
   var warnings = List<Warning>(), written = List<Written>()
@@ -50,9 +66,32 @@ export fn read(source: [u8]) -> Mechanism fails Unreadable {
   }
 }
 
+// Every entry is exact and belongs there, none is missing, and none is repeated.
+pub spec fn is_table_of(entries: [Change], species: [Species], reactions: [Reaction]) -> Bool {
+  every entry in entries {
+    reactions.get(entry.reaction) is some(one)
+      and entry.is_exact(one.ingredients, one.products)
+      and changes.belongs_in_table(entry.species, species, one.ingredients, one.products)
+  }
+    and every at, one in reactions {
+      every index: Size {
+        if changes.belongs_in_table(index, species, one.ingredients, one.products) {
+          entries.any(entry => entry.reaction == at and entry.species == index)
+        }
+      }
+    }
+    and entries.strictly_sorted(
+      (a, b) => a.reaction < b.reaction or (a.reaction == b.reaction and a.species < b.species)
+    )
+}
+
 fn tabulate(species: [Species], reactions: [Reaction]) -> List<Change> {
+  claim is_table_of(result, species, reactions)
+
   var entries = List<Change>()
   for index, one in reactions {
+    invariant is_table_of(entries, species, reactions[..index])
+
     entries.append(changes.row(index, species, one.ingredients, one.products))
   }
 

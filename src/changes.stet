@@ -24,11 +24,7 @@ fn taking_part(left: Side, right: Side) -> List<Size> {
 
 // Returns the species that take part without being gained or lost, in order.
 pub fn assistants(species: [Species], left: Side, right: Side) -> List<Size> {
-  claim every index in 0..species.size {
-    result.has(index)
-      == ((left.has(index) or right.has(index))
-        and not belongs_in_table(index, species, left, right))
-  }
+  claim are_the_assistants(result, species, left, right)
 
   taking_part(left, right).filter(index => not is_changed(index, species, left, right))
 }
@@ -36,6 +32,19 @@ pub fn assistants(species: [Species], left: Side, right: Side) -> List<Size> {
 pub spec fn belongs_in_table(index: Size, species: [Species], left: Side, right: Side) -> Bool {
   species.get(index)?.kind == :chemical
     and not side.ratio_in(left, index).equals(side.ratio_in(right, index))
+}
+
+pub spec fn are_the_assistants(
+  indexes: [Size],
+  species: [Species],
+  left: Side,
+  right: Side,
+) -> Bool {
+  every index: Size {
+    indexes.has(index)
+      == ((left.has(index) or right.has(index))
+        and not belongs_in_table(index, species, left, right))
+  }
 }
 
 pub spec fn Change.is_exact(self, left: Side, right: Side) -> Bool {

@@ -1,6 +1,6 @@
 // Finds the reactions that were written more than once.
 
-import ./reaction { Reaction }
+import ./reaction { Reaction, Written }
 import ./side { Term }
 import ./warning { Warning }
 
@@ -10,6 +10,16 @@ pub data Duplicate { reaction: Size, original: Size }
 // Sides are `==` whatever their order. Labels and rates play no part.
 pub spec fn are_same(a: Reaction, b: Reaction) -> Bool {
   a.ingredients == b.ingredients and a.products == b.products
+}
+
+// Reactions that differ only in the order of their terms count as the same.
+pub proof fn term_order_is_ignored(a: Written, b: Written, first: Reaction, second: Reaction) {
+  require first.has_sides_of(a), second.has_sides_of(b)
+  require is_permutation(a.left, b.left), is_permutation(a.right, b.right)
+  claim are_same(first, second)
+
+  side.order_is_ignored(first.ingredients, second.ingredients, a.left, b.left)
+  side.order_is_ignored(first.products, second.products, a.right, b.right)
 }
 
 pub spec fn Duplicate.is_right(self, reactions: [Reaction]) -> Bool {

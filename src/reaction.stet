@@ -48,11 +48,27 @@ fn look_up(terms: [syntax.Term], edit known: Catalog, edit warnings: List<Warnin
   terms.map(term => Term { species: known.index_of(term.name, edit warnings), amount: term.amount })
 }
 
+pub spec fn Reaction.has_sides_of(self, written: Written) -> Bool {
+  side.is_sum_of(@ingredients, written.left)
+    and side.is_reduced(@ingredients)
+    and side.is_sum_of(@products, written.right)
+    and side.is_reduced(@products)
+}
+
+pub spec fn Reaction.is_judged_rightly(self, species: [Species]) -> Bool {
+  balance.is_right(@balance, species, @ingredients, @products)
+    and every count in @atoms { count.is_exact(species, @ingredients, @products) }
+    and changes.are_the_assistants(@assistants, species, @ingredients, @products)
+}
+
 pub fn Reaction.of(written: Written, species: [Species]) -> Reaction {
   // A species stays an ingredient whether or not it's on the right too.
   claim every index: Size {
     result.ingredients.has(index) == written.left.any(term => term.species == index)
   }
+
+  claim result.has_sides_of(written)
+  claim result.is_judged_rightly(species)
 
   ingredients = side.add_up(written.left)
   products = side.add_up(written.right)

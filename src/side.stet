@@ -12,8 +12,11 @@ pub spec fn written_amount(terms: [Term], species: Int) -> Ratio {
   claim result.bottom > 0
 
   last = terms.last() else return Ratio { top: 0, bottom: 1 }
-  before = written_amount(terms[..terms.size - 1], species)
-  if last.species == species { before.plus(last.amount.ratio()) } else { before }
+  with_term(written_amount(terms[..terms.size - 1], species), last, species)
+}
+
+pub spec fn with_term(amount: Ratio, term: Term, species: Int) -> Ratio {
+  if term.species == species { amount.plus(term.amount.ratio()) } else { amount }
 }
 
 pub spec fn ratio_in(side: Side, species: Size) -> Ratio {
@@ -22,18 +25,24 @@ pub spec fn ratio_in(side: Side, species: Size) -> Ratio {
   if side.get(species) is some(amount) { amount.ratio() } else { Ratio { top: 0, bottom: 1 } }
 }
 
-pub fn add_up(terms: [Term]) -> Side {
-  // No species is lost or made up, and no amount is rounded.
-  claim every species: Size {
-    result.has(species) == terms.any(term => term.species == species)
+// No species is lost or made up, and no amount is rounded.
+pub spec fn is_sum_of(side: Side, terms: [Term]) -> Bool {
+  every species: Size {
+    side.has(species) == terms.any(term => term.species == species)
+      and ratio_in(side, species).equals(written_amount(terms, species))
   }
+}
 
-  claim every species: Size {
-    amount_in(result, species).is_exactly(written_amount(terms, species))
-  }
+pub spec fn is_reduced(side: Side) -> Bool {
+  every _, amount in side { amount.is_reduced() }
+}
+
+pub fn add_up(terms: [Term]) -> Side {
+  claim is_sum_of(result, terms) and is_reduced(result)
 
   var side = Side()
   for at, term in terms {
+    invariant is_reduced(side)
     invariant every species: Size {
       side.has(species) == terms[..at].any(done => done.species == species)
     }
@@ -82,5 +91,58 @@ pub proof fn sorted_terms_identify(a: Side, b: Side, a_terms: [Term], b_terms: [
 
   if a == b {
     same_members_sorted(a_terms, b_terms, (x, y) => x.species < y.species)
+  }
+}
+
+// Terms in a different order add up to the same side.
+pub proof fn order_is_ignored(a: Side, b: Side, a_terms: [Term], b_terms: [Term]) {
+  require is_sum_of(a, a_terms), is_reduced(a), is_sum_of(b, b_terms), is_reduced(b)
+  require is_permutation(a_terms, b_terms)
+  claim a == b
+
+  permutation_has_same_items(a_terms, b_terms)
+  prove every species: Size { a.has(species) == b.has(species) }
+  prove every species: Size {
+    if a.has(species) { a[species] == b[species] }
+  } by {
+    amount_ignores_order(a_terms, b_terms, species)
+    fraction.comparison_is_exact(
+      a[species],
+      b[species],
+      written_amount(a_terms, species),
+      written_amount(b_terms, species),
+    )
+    fraction.reduced_form_is_unique(a[species], b[species])
+  }
+}
+
+proof fn amount_ignores_order(a: [Term], b: [Term], species: Int) {
+  require is_permutation(a, b)
+  claim written_amount(a, species) == written_amount(b, species)
+  decreases a.size
+
+  permutation_size(a, b)
+  permutation_has_same_items(a, b)
+  if a.last() is some(last) and b.find(last) is some(at) {
+    others = b[..at] + b[at + 1..]
+    term_can_go_last(b, at, species)
+    prove b == b[..at] + [last] + b[at + 1..]
+    prove a == a[..a.size - 1] + [last]
+    prove is_permutation(a[..a.size - 1], others)
+    amount_ignores_order(a[..a.size - 1], others, species)
+  }
+}
+
+proof fn term_can_go_last(terms: [Term], at: Int, species: Int) {
+  require 0 <= at < terms.size
+  claim written_amount(terms, species)
+    == with_term(written_amount(terms[..at] + terms[at + 1..], species), terms[at], species)
+  decreases terms.size
+
+  if at < terms.size - 1 {
+    front = terms[..terms.size - 1]
+    others = terms[..at] + terms[at + 1..]
+    term_can_go_last(front, at, species)
+    prove others[..others.size - 1] == front[..at] + front[at + 1..]
   }
 }
