@@ -1,0 +1,78 @@
+package main
+
+import (
+	"fmt"
+	"os"
+	"path/filepath"
+	"strings"
+	"testing"
+)
+
+// expectRun runs mechcheck with some flags on a file that holds source. FILE stands for its path.
+func expectRun(t *testing.T, source string, flags []string, wantCode int, wantOut, wantErr string) {
+	t.Helper()
+	path := filepath.Join(t.TempDir(), "test.mech")
+	if err := os.WriteFile(path, []byte(source), 0o600); err != nil {
+		t.Fatal(err)
+	}
+	var stdout, stderr strings.Builder
+	code := run(append(flags, path), &stdout, &stderr)
+	gotErr := strings.ReplaceAll(stderr.String(), path, "FILE")
+	if code != wantCode || stdout.String() != wantOut || gotErr != wantErr {
+		t.Errorf("exit code %d\nstdout:\n%.2000s\nstderr:\n%.2000s", code, stdout.String(), gotErr)
+	}
+}
+
+func TestExample(t *testing.T) {
+	source, err := os.ReadFile("../../../../examples/ozone.mech")
+	if err != nil {
+		t.Fatal(err)
+	}
+	expectRun(t, string(source), nil, 0, `J1 (balanced): +1/10 O, +1 O2, -1 O3, +9/10 O(1D), hv assists
+R1 (balanced): -1 O, -1 O2, +1 O3, M assists
+R2 (balanced): +1 O, -1 O(1D), N2 assists
+R3 (balanced): +1 O2, -1 O3, -1 NO, +1 NO2
+R4 (unbalanced): -1 OH, +1 H2O, -1 CH4, +1 CH3O2
+R5 (unchecked): -1 OH, +1/3 HO2, -1 ISOP, +2/3 RO2
+R6 (balanced): +1 O2, -1 O3, -1 NO, +1 NO2
+`, `FILE:9:1: warning: atoms don't balance: O 1 -> 3
+FILE:11:1: warning: this is a duplicate of the reaction on line 8
+`)
+}
+
+func TestTidy(t *testing.T) {
+	expectRun(t, "species O,O2\n2O->O2;k=1", []string{"-tidy"}, 0, "species O, O2\n2 O -> O2 ; k = 1\n", "")
+}
+
+func TestMistakesPrintNoTable(t *testing.T) {
+	expectRun(t, "A -> B\nA ->+\nB", nil, 1, "",
+		"FILE:2:5: error: expected a species\nFILE:3:2: error: expected `+` or `->`\n")
+}
+
+func TestUsage(t *testing.T) {
+	expectRun(t, "", []string{"another.mech"}, 2, "", "usage: mechcheck [-tidy] FILE\n")
+}
+
+func TestMissingFile(t *testing.T) {
+	var stdout, stderr strings.Builder
+	code := run([]string{filepath.Join(t.TempDir(), "missing")}, &stdout, &stderr)
+	if code != 1 || stdout.Len() != 0 || !strings.Contains(stderr.String(), "no such file") {
+		t.Errorf("exit code %d, and %q", code, stderr.String())
+	}
+}
+
+// This is far beyond the lab's hundreds of reactions. Only the last one is a duplicate.
+func TestLargeMechanism(t *testing.T) {
+	const count = 50_000
+	var source, want strings.Builder
+	source.WriteString("species CH2, H2\n")
+	for n := 1; n <= count; n++ {
+		fmt.Fprintf(&source, "species A%d = C%dH%d\n", n, n, 2*n+2)
+		fmt.Fprintf(&source, "A%d + M -> %d CH2 + 0.25 H2 + 3/4 H2 + M ; k = 1e-12\n", n, n)
+		fmt.Fprintf(&want, "line %d (balanced): +%d CH2, +1 H2, -1 A%d, M assists\n", 2*n+1, n, n)
+	}
+	source.WriteString("last: M + A1 -> M + H2 + CH2 ; k = 1\n")
+	want.WriteString("last (balanced): +1 CH2, +1 H2, -1 A1, M assists\n")
+	expectRun(t, source.String(), nil, 0, want.String(),
+		fmt.Sprintf("FILE:%d:1: warning: this is a duplicate of the reaction on line 3\n", 2*count+2))
+}
