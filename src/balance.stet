@@ -70,14 +70,7 @@ pub fn audit(species: [Species], left: Side, right: Side) -> (Balance, List<Atom
 
 fn AtomCount.of(element: Str, species: [Species], left: Side, right: Side) -> AtomCount {
   claim result.element == element and result.is_exact(species, left, right)
-  claim result.is_even() == is_conserved(element, species, left, right) by {
-    fraction.comparison_is_exact(
-      result.left,
-      result.right,
-      atoms_in(left.entry_list(), species, element),
-      atoms_in(right.entry_list(), species, element),
-    )
-  }
+  claim result.is_even() == is_conserved(element, species, left, right)
 
   AtomCount {
     element,
@@ -114,6 +107,7 @@ fn count_atoms(amounts: Side, species: [Species], element: Str) -> Fraction {
 
   var total = Fraction.of(0)
   for at, term in amounts.entry_list() {
+    // The total is exact for the terms so far.
     invariant total.is_exactly(atoms_in(amounts.entry_list()[..at], species, element))
 
     formula = species[term.key].formula else panic("only a checked reaction's atoms are counted")

@@ -19,6 +19,8 @@ pub proof fn term_order_is_ignored(a: Written, b: Written, first: Reaction, seco
   claim are_same(first, second)
 
   side.order_is_ignored(first.ingredients, second.ingredients, a.left, b.left)
+
+  // The same goes for the products.
   side.order_is_ignored(first.products, second.products, a.right, b.right)
 }
 
@@ -50,6 +52,8 @@ pub fn find(reactions: [Reaction]) -> List<Duplicate> {
       keys[i].0,
       keys[j].0,
     )
+
+    // The same goes for the products.
     side.sorted_terms_identify(reactions[i].products, reactions[j].products, keys[i].1, keys[j].1)
   }
 

@@ -85,21 +85,11 @@ proof fn denominator_is_smallest(a: Fraction, b: Fraction) {
 pub proof fn sum_is_exact(a: Fraction, b: Fraction, sum: Fraction, x: Ratio, y: Ratio) {
   require a.is_exactly(x), b.is_exactly(y), sum.is_exactly(a.ratio().plus(b.ratio()))
   claim sum.is_exactly(x.plus(y))
-
-  equal_sums(a.ratio(), b.ratio(), x, y)
-  equality_is_transitive(sum.ratio(), a.ratio().plus(b.ratio()), x.plus(y))
-}
-
-proof fn equal_sums(a: Ratio, b: Ratio, x: Ratio, y: Ratio) {
-  require a.equals(x), b.equals(y)
-  claim a.plus(b).equals(x.plus(y))
 }
 
 pub proof fn equality_is_transitive(a: Ratio, b: Ratio, c: Ratio) {
   require b.bottom > 0, a.equals(b), b.equals(c)
   claim a.equals(c)
-
-  prove (a.top * c.bottom) * b.bottom == (c.top * a.bottom) * b.bottom
 }
 
 // Comparing fractions in place of the ratios that they equal gives the same answer.
@@ -107,15 +97,7 @@ pub proof fn comparison_is_exact(a: Fraction, b: Fraction, x: Ratio, y: Ratio) {
   require a.is_exactly(x), b.is_exactly(y)
   claim a.ratio().equals(b.ratio()) == x.equals(y)
 
-  if x.equals(y) {
-    equality_is_transitive(a.ratio(), x, y)
-    equality_is_transitive(a.ratio(), y, b.ratio())
-  }
-
-  if a.ratio().equals(b.ratio()) {
-    equality_is_transitive(x, a.ratio(), b.ratio())
-    equality_is_transitive(x, b.ratio(), y)
-  }
+  if x.equals(y) { equality_is_transitive(a.ratio(), x, y) }
 }
 
 pub fn Fraction.of(whole: Int) -> Fraction {

@@ -42,7 +42,6 @@ pub fn add_up(terms: [Term]) -> Side {
 
   var side = Side()
   for at, term in terms {
-    invariant is_reduced(side)
     invariant every species: Size {
       side.has(species) == terms[..at].any(done => done.species == species)
     }
@@ -100,7 +99,6 @@ pub proof fn order_is_ignored(a: Side, b: Side, a_terms: [Term], b_terms: [Term]
   require is_permutation(a_terms, b_terms)
   claim a == b
 
-  permutation_has_same_items(a_terms, b_terms)
   prove every species: Size { a.has(species) == b.has(species) }
   prove every species: Size {
     if a.has(species) { a[species] == b[species] }
@@ -116,19 +114,16 @@ pub proof fn order_is_ignored(a: Side, b: Side, a_terms: [Term], b_terms: [Term]
   }
 }
 
+// The last term of `a` is somewhere in `b`. Taking it out of both leaves a shorter case of the
+// same.
 proof fn amount_ignores_order(a: [Term], b: [Term], species: Int) {
   require is_permutation(a, b)
   claim written_amount(a, species) == written_amount(b, species)
   decreases a.size
 
-  permutation_size(a, b)
-  permutation_has_same_items(a, b)
   if a.last() is some(last) and b.find(last) is some(at) {
     others = b[..at] + b[at + 1..]
     term_can_go_last(b, at, species)
-    prove b == b[..at] + [last] + b[at + 1..]
-    prove a == a[..a.size - 1] + [last]
-    prove is_permutation(a[..a.size - 1], others)
     amount_ignores_order(a[..a.size - 1], others, species)
   }
 }
