@@ -24,3 +24,20 @@
 5. A species on both sides stays listed as an ingredient.
 6. No line of mine is skipped: it's read, or I'm told where it's wrong and get no table.
 7. The tidy text means what mine did, and keeps my comments.
+
+## Other rules
+- Species are numbered with the declared ones first, in their order, and then the others as they're
+  first used. Ingredients and products keep the order in which they were first written.
+- An undeclared species gets one warning, at its first use. One that's declared with `?` gets none.
+- Declaring a species again with a different formula is a mistake, and so is declaring `M` or `hv`.
+  These are only reported once every line parses.
+- `M` and `hv` count when reactions are compared, so `A + M -> B + M` isn't a duplicate of `A -> B`.
+- An emission or a deposition, with one empty side, is unbalanced like any other such reaction.
+- An unchecked reaction has no atom counts.
+- `D` is deuterium, and is counted apart from `H`.
+- A formula is refused if a count begins with 0, as in `C02`, or doesn't fit in 64 bits.
+- An amount can't have an exponent, so `2E1` is refused, and two of the species E1 is `2 E1`.
+- A rate parameter is refused if it's given twice, or a 64-bit float would make it infinite or 0.
+- The text is UTF-8, with LF or CR LF line ends, and a byte order mark is ignored. The tidy text has
+  LF ends and no mark. Lines and columns count from 1, and a column counts bytes after any mark.
+- The tidy text lines up the equations and rates of neighboring reactions, apart from very long ones.
