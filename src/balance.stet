@@ -79,7 +79,7 @@ fn AtomCount.of(element: Str, species: [Species], left: Side, right: Side) -> At
   }
 }
 
-pub fn AtomCount.is_even(self) -> Bool { @left.equals(@right) }
+pub fn AtomCount.is_even(self) -> Bool { @left.has_same_value(@right) }
 
 // Returns none if a formula is unspecified.
 fn elements_in(amounts: Side, species: [Species]) -> List<Text>? {

@@ -9,7 +9,8 @@ pub data Change { reaction: Size, species: Size, loss: Fraction, gain: Fraction,
 
 // M and hv only ever assist, even on one side, as in `O + O2 + M -> O3`.
 fn is_changed(index: Size, species: [Species], left: Side, right: Side) -> Bool {
-  species[index].kind == :chemical and not amount_in(left, index).equals(amount_in(right, index))
+  species[index].kind == :chemical
+    and not amount_in(left, index).has_same_value(amount_in(right, index))
 }
 
 fn taking_part(left: Side, right: Side) -> List<Size> {

@@ -121,7 +121,7 @@ pub fn Fraction.parse(text: Str) -> Fraction? {
 
 pub fn Fraction.is_zero(self) -> Bool { @numerator.is_zero() }
 
-pub fn Fraction.equals(self, other: Fraction) -> Bool {
+pub fn Fraction.has_same_value(self, other: Fraction) -> Bool {
   claim result == @ratio().equals(other.ratio())
 
   scale(@numerator, other.denominator).compare(scale(other.numerator, @denominator)) == 0

@@ -14,7 +14,7 @@ test "anything else isn't a number" {
 test "sums that floats would round are exact" {
   expect number("0.1").plus(number("0.2")) == number("0.3")
   expect number("1/3").times(3) == Fraction.of(1)
-  expect not number("0.3333333333333333333333333333333333333333").equals(number("1/3"))
+  expect not number("0.3333333333333333333333333333333333333333").has_same_value(number("1/3"))
   expect "{Fraction.of(Int.max_value()).times(10)}" == "92233720368547758070"
 }
 
