@@ -100,10 +100,10 @@ returns a mechanism:
   products, and it points to the first of those. The order of the terms makes no difference.
 
 These are only tested: parsing lines, numbers and formulas, looking up names, refusing a bad text,
-that every element gets an atom count, the warnings and their positions, the tidy text, and all of
-the Go code. tests/model.tests compares generated texts with a plain model of the rules. Indexes
-and sizes that aren't proved safe are checked at run time, and if such a check failed, `Read` would
-return an error.
+that every reaction in the text is returned, that every element gets an atom count, the warnings and
+their positions, the tidy text, and all of the Go code. tests/model.tests compares generated texts
+with a plain model of the rules. Indexes and sizes that aren't proved safe are checked at run time,
+and if such a check failed, `Read` would return an error.
 
 mechcheck takes about 0.05 s for 500 reactions of eight terms each, and 2 s and 300 MB for 20,000.
 There's no limit on a text's size, so limit it yourself if it comes from strangers.
