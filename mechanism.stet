@@ -33,11 +33,7 @@ export fn read(source: [u8]) -> Mechanism fails Unreadable {
   }
 
   claim if succeeds {
-    every repeat in result.duplicates { repeat.is_right(result.reactions) }
-  }
-
-  claim if succeeds {
-    duplicates.has_every_repeat(result.duplicates, result.reactions)
+    duplicates.are_the_duplicates(result.duplicates, result.reactions)
   }
 
   lines = syntax.parse(source)

@@ -44,16 +44,41 @@ pub spec fn is_right(balance: Balance, species: [Species], left: Side, right: Si
   }
 }
 
-pub spec fn AtomCount.is_exact(self, species: [Species], left: Side, right: Side) -> Bool {
+spec fn AtomCount.is_exact(self, species: [Species], left: Side, right: Side) -> Bool {
   @left.is_exactly(atoms_in(left.entry_list(), species, @element))
     and @right.is_exactly(atoms_in(right.entry_list(), species, @element))
+}
+
+spec fn has_element(species: [Species], index: Size, element: Str) -> Bool {
+  species.get(index) is some(one) and one.formula is some(atoms) and atoms.has(element)
+}
+
+spec fn appears_in(element: Str, amounts: Side, species: [Species]) -> Bool {
+  amounts.entry_list().any(term => has_element(species, term.key, element))
+}
+
+// A checked reaction has one count for each of its elements, and an unchecked one has none.
+pub spec fn are_the_counts(
+  counts: [AtomCount],
+  species: [Species],
+  left: Side,
+  right: Side,
+) -> Bool {
+  if has_unspecified(left, species) or has_unspecified(right, species) { return counts.is_empty() }
+
+  every count in counts { count.is_exact(species, left, right) }
+    and every element: Text {
+      counts.any(count => count.element == element)
+        == (appears_in(element, left, species) or appears_in(element, right, species))
+    }
+    and counts.strictly_sorted((a, b) => a.element < b.element)
 }
 
 // Returns the verdict, and a count for each element in order of its symbol. An unchecked reaction
 // has no counts, since those of its known species alone would mislead.
 pub fn audit(species: [Species], left: Side, right: Side) -> (Balance, List<AtomCount>) {
   claim is_right(result.0, species, left, right)
-  claim every count in result.1 { count.is_exact(species, left, right) }
+  claim are_the_counts(result.1, species, left, right)
 
   var elements = elements_in(left, species) else return (:unchecked, [])
   elements.append(elements_in(right, species) else return (:unchecked, []))
@@ -61,6 +86,18 @@ pub fn audit(species: [Species], left: Side, right: Side) -> (Balance, List<Atom
   elements.dedup()
 
   counts = elements.map(element => AtomCount.of(element, species, left, right))
+  prove elements.strictly_sorted((a, b) => a < b)
+  prove every element: Text {
+    elements.has(element)
+      == (appears_in(element, left, species) or appears_in(element, right, species))
+  }
+
+  prove every at in 0..counts.size { counts[at].element == elements[at] }
+  prove every element: Text {
+    counts.any(count => count.element == element) == elements.has(element)
+  }
+
+  prove counts.strictly_sorted((a, b) => a.element < b.element)
   prove every element: Text {
     elements.has(element) or is_conserved(element, species, left, right)
   }
@@ -90,10 +127,21 @@ fn elements_in(amounts: Side, species: [Species]) -> List<Text>? {
     }
   }
 
+  claim if result is some(elements) {
+    every element: Text {
+      elements.has(element) == appears_in(element, amounts, species)
+    }
+  }
+
   var elements = List<Text>()
   for at, term in amounts.entry_list() {
     invariant every element: Text {
       elements.has(element) or atoms_in(amounts.entry_list()[..at], species, element).top == 0
+    }
+
+    invariant every element: Text {
+      elements.has(element)
+        == amounts.entry_list()[..at].any(done => has_element(species, done.key, element))
     }
 
     elements.append((try species[term.key].formula).keys())

@@ -45,7 +45,7 @@ pub spec fn are_the_assistants(
     indexes.has(index)
       == ((left.has(index) or right.has(index))
         and not belongs_in_table(index, species, left, right))
-  }
+  } and indexes.strictly_sorted((a, b) => a < b)
 }
 
 pub spec fn Change.is_exact(self, left: Side, right: Side) -> Bool {

@@ -24,13 +24,13 @@ pub proof fn term_order_is_ignored(a: Written, b: Written, first: Reaction, seco
   side.order_is_ignored(first.products, second.products, a.right, b.right)
 }
 
-pub spec fn Duplicate.is_right(self, reactions: [Reaction]) -> Bool {
+spec fn Duplicate.is_right(self, reactions: [Reaction]) -> Bool {
   @original < @reaction < reactions.size
     and are_same(reactions[@original], reactions[@reaction])
     and every earlier in 0..@original { not are_same(reactions[earlier], reactions[@reaction]) }
 }
 
-pub spec fn has_every_repeat(found: [Duplicate], reactions: [Reaction]) -> Bool {
+spec fn has_every_repeat(found: [Duplicate], reactions: [Reaction]) -> Bool {
   every later in 0..reactions.size {
     every earlier in 0..later {
       if are_same(reactions[earlier], reactions[later]) { found.any(one => one.reaction == later) }
@@ -38,9 +38,15 @@ pub spec fn has_every_repeat(found: [Duplicate], reactions: [Reaction]) -> Bool 
   }
 }
 
+// Each repeat is listed once, in order, and nothing else is.
+pub spec fn are_the_duplicates(found: [Duplicate], reactions: [Reaction]) -> Bool {
+  every one in found { one.is_right(reactions) }
+    and has_every_repeat(found, reactions)
+    and found.strictly_sorted((a, b) => a.reaction < b.reaction)
+}
+
 pub fn find(reactions: [Reaction]) -> List<Duplicate> {
-  claim every one in result { one.is_right(reactions) }
-  claim has_every_repeat(result, reactions)
+  claim are_the_duplicates(result, reactions)
 
   keys = reactions.map(one => (side.sorted_terms(one.ingredients), side.sorted_terms(one.products)))
   prove every i in 0..keys.size {
@@ -79,6 +85,8 @@ fn repeats_in(keys: [SortedSides]) -> List<Duplicate> {
       if keys[earlier] == keys[later] { result.any(one => one.reaction == later) }
     }
   }
+
+  claim result.strictly_sorted((a, b) => a.reaction < b.reaction)
 
   var originals = Map<SortedSides, Size>(), found = List<Duplicate>()
   for index, key in keys {

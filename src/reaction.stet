@@ -57,7 +57,7 @@ pub spec fn Reaction.has_sides_of(self, written: Written) -> Bool {
 
 pub spec fn Reaction.is_judged_rightly(self, species: [Species]) -> Bool {
   balance.is_right(@balance, species, @ingredients, @products)
-    and every count in @atoms { count.is_exact(species, @ingredients, @products) }
+    and balance.are_the_counts(@atoms, species, @ingredients, @products)
     and changes.are_the_assistants(@assistants, species, @ingredients, @products)
 }
 
