@@ -24,6 +24,15 @@ pub data Mechanism {
 
 // Fails if any line can't be read, since a solver would run happily without that reaction.
 export fn read(source: [u8]) -> Mechanism fails Unreadable {
+  // A text is refused only for a line that doesn't parse, or for declarations that clash.
+  claim succeeds
+    == (syntax.parse(source) returns parsed
+      and catalog.are_consistent(catalog.declarations_in(parsed)))
+
+  claim if succeeds and syntax.parse(source) returns parsed {
+    catalog.are_as_declared(result.species, catalog.declarations_in(parsed))
+  }
+
   claim if succeeds {
     every one in result.reactions { one.is_judged_rightly(result.species) }
   }
@@ -41,6 +50,8 @@ export fn read(source: [u8]) -> Mechanism fails Unreadable {
   var warnings = List<Warning>(), written = List<Written>()
   var known = Catalog.declared_in(lines, edit warnings)
   for line in lines {
+    invariant catalog.are_as_declared(known.species, catalog.declarations_in(lines))
+
     if line.statement is :reaction(equation) {
       written.push(Written.of(equation, edit known, edit warnings))
     }

@@ -35,6 +35,8 @@ pub fn Written.of(
   edit known: Catalog,
   edit warnings: List<Warning>,
 ) -> Written {
+  claim known.extends(old known)
+
   Written {
     position: equation.position,
     label: equation.label else "",
@@ -45,7 +47,13 @@ pub fn Written.of(
 }
 
 fn look_up(terms: [syntax.Term], edit known: Catalog, edit warnings: List<Warning>) -> List<Term> {
-  terms.map(term => Term { species: known.index_of(term.name, edit warnings), amount: term.amount })
+  claim known.extends(old known)
+
+  terms.map(term => {
+    invariant known.extends(old known)
+
+    Term { species: known.index_of(term.name, edit warnings), amount: term.amount }
+  })
 }
 
 pub spec fn Reaction.has_sides_of(self, written: Written) -> Bool {
