@@ -3,7 +3,7 @@
 import ./src/catalog { Catalog, Species }
 import ./src/changes { Change }
 import ./src/duplicates { Duplicate }
-import ./src/reaction { Reaction, Written }
+import ./src/reaction { Reaction }
 import ./src/syntax { Unreadable }
 import ./src/tidy
 import ./src/warning { Warning }
@@ -33,6 +33,11 @@ export fn read(source: [u8]) -> Mechanism fails Unreadable {
     catalog.are_as_declared(result.species, catalog.declarations_in(parsed))
   }
 
+  // Every reaction of the text is returned as it was written, in order, and no other is.
+  claim if succeeds and syntax.parse(source) returns parsed {
+    reaction.are_readings_of(result.reactions, reaction.equations_in(parsed), result.species)
+  }
+
   claim if succeeds {
     every one in result.reactions { one.is_judged_rightly(result.species) }
   }
@@ -47,16 +52,9 @@ export fn read(source: [u8]) -> Mechanism fails Unreadable {
 
   lines = syntax.parse(source)
 
-  var warnings = List<Warning>(), written = List<Written>()
+  var warnings = List<Warning>()
   var known = Catalog.declared_in(lines, edit warnings)
-  for line in lines {
-    invariant catalog.are_as_declared(known.species, catalog.declarations_in(lines))
-
-    if line.statement is :reaction(equation) {
-      written.push(Written.of(equation, edit known, edit warnings))
-    }
-  }
-
+  written = reaction.written_in(lines, edit known, edit warnings)
   reactions = written.map(one => Reaction.of(one, known.species))
   repeats = duplicates.find(reactions)
   warnings.append(reaction.warnings_about(reactions))

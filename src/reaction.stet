@@ -4,7 +4,7 @@ import ./balance { AtomCount, Balance }
 import ./catalog { Catalog, Species }
 import ./changes
 import ./side { Side, Term }
-import ./syntax { Equation, Parameter, Position }
+import ./syntax { Equation, Line, Parameter, Position }
 import ./warning { Warning }
 
 // An equation whose names have been looked up. `label` is empty if it has none.
@@ -30,12 +30,56 @@ pub data Reaction {
   atoms: List<AtomCount>,
 }
 
-pub fn Written.of(
-  equation: Equation,
+pub spec fn equations_in(lines: [Line]) -> [Equation] {
+  lines.flat_map(line => if line.statement is :reaction(equation) { [equation] } else { [] })
+}
+
+// The terms are the text's, with an index in place of each name.
+spec fn stand_for(terms: [Term], named: [syntax.Term], species: [Species]) -> Bool {
+  terms.size == named.size and every at, term in terms {
+    term.species < species.size
+      and species[term.species].name == named[at].name.text
+      and term.amount == named[at].amount
+  }
+}
+
+spec fn Written.stands_for(self, equation: Equation, species: [Species]) -> Bool {
+  @position == equation.position
+    and @label == (equation.label else "")
+    and stand_for(@left, equation.left, species)
+    and stand_for(@right, equation.right, species)
+    and identical(@rate, equation.rate)
+}
+
+// Looks up the names in every reaction, and adds those that are new to the catalog.
+pub fn written_in(
+  lines: [Line],
   edit known: Catalog,
   edit warnings: List<Warning>,
-) -> Written {
+) -> List<Written> {
   claim known.extends(old known)
+  claim result.size == equations_in(lines).size
+  claim every at, one in result { one.stands_for(equations_in(lines)[at], known.species) }
+
+  var written = List<Written>()
+  for done, line in lines {
+    invariant known.extends(old known)
+    invariant written.size == equations_in(lines[..done]).size
+    invariant every at, one in written {
+      one.stands_for(equations_in(lines[..done])[at], known.species)
+    }
+
+    if line.statement is :reaction(equation) {
+      written.push(Written.of(equation, edit known, edit warnings))
+    }
+  }
+
+  written
+}
+
+fn Written.of(equation: Equation, edit known: Catalog, edit warnings: List<Warning>) -> Written {
+  claim known.extends(old known)
+  claim result.stands_for(equation, known.species)
 
   Written {
     position: equation.position,
@@ -49,11 +93,16 @@ pub fn Written.of(
 fn look_up(terms: [syntax.Term], edit known: Catalog, edit warnings: List<Warning>) -> List<Term> {
   claim known.extends(old known)
 
-  terms.map(term => {
-    invariant known.extends(old known)
+  claim stand_for(result, terms, known.species)
 
-    Term { species: known.index_of(term.name, edit warnings), amount: term.amount }
-  })
+  var found = List<Term>()
+  for at, term in terms {
+    invariant known.extends(old known) and stand_for(found, terms[..at], known.species)
+
+    found.push(Term { species: known.index_of(term.name, edit warnings), amount: term.amount })
+  }
+
+  found
 }
 
 pub spec fn Reaction.has_sides_of(self, written: Written) -> Bool {
@@ -61,6 +110,28 @@ pub spec fn Reaction.has_sides_of(self, written: Written) -> Bool {
     and side.is_reduced(@ingredients)
     and side.is_sum_of(@products, written.right)
     and side.is_reduced(@products)
+}
+
+spec fn Reaction.is_made_from(self, written: Written) -> Bool {
+  @has_sides_of(written)
+    and @position == written.position
+    and @label == written.label
+    and identical(@rate, written.rate)
+}
+
+pub spec fn Reaction.is_reading_of(self, equation: Equation, species: [Species]) -> Bool {
+  any written: Written {
+    written.stands_for(equation, species) and @is_made_from(written)
+  }
+}
+
+pub spec fn are_readings_of(
+  reactions: [Reaction],
+  equations: [Equation],
+  species: [Species],
+) -> Bool {
+  reactions.size == equations.size
+    and every at, one in reactions { one.is_reading_of(equations[at], species) }
 }
 
 pub spec fn Reaction.is_judged_rightly(self, species: [Species]) -> Bool {
@@ -75,7 +146,7 @@ pub fn Reaction.of(written: Written, species: [Species]) -> Reaction {
     result.ingredients.has(index) == written.left.any(term => term.species == index)
   }
 
-  claim result.has_sides_of(written)
+  claim result.is_made_from(written)
   claim result.is_judged_rightly(species)
 
   ingredients = side.add_up(written.left)
