@@ -38,6 +38,13 @@ export fn read(source: [u8]) -> Mechanism fails Unreadable {
     reaction.are_readings_of(result.reactions, reaction.equations_in(parsed), result.species)
   }
 
+  // No ingredient is missing from a rate law, even if it's on the right too.
+  claim if succeeds and syntax.parse(source) returns parsed {
+    every at, equation in reaction.equations_in(parsed) {
+      result.reactions[at].keeps_ingredients_of(equation, result.species)
+    }
+  }
+
   claim if succeeds {
     every one in result.reactions { one.is_judged_rightly(result.species) }
   }
@@ -50,6 +57,11 @@ export fn read(source: [u8]) -> Mechanism fails Unreadable {
     duplicates.are_the_duplicates(result.duplicates, result.reactions)
   }
 
+  // A reaction that's written again in another order never goes unreported.
+  claim if succeeds and syntax.parse(source) returns parsed {
+    duplicates.has_every_reordering(result.duplicates, reaction.equations_in(parsed))
+  }
+
   lines = syntax.parse(source)
 
   var warnings = List<Warning>()
@@ -57,6 +69,13 @@ export fn read(source: [u8]) -> Mechanism fails Unreadable {
   written = reaction.written_in(lines, edit known, edit warnings)
   reactions = written.map(one => Reaction.of(one, known.species))
   repeats = duplicates.find(reactions)
+  proof duplicates.reorderings_are_found(
+    repeats,
+    reactions,
+    reaction.equations_in(lines),
+    known.species,
+  )
+
   warnings.append(reaction.warnings_about(reactions))
   warnings.append(repeats.map(repeat => repeat.warning(reactions)))
   warnings.sort_by(found => (found.position.line, found.position.column))

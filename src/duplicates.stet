@@ -1,7 +1,12 @@
 // Finds the reactions that were written more than once.
 
+part proofs/duplicates
+
+import ./catalog { Species }
+import ./fraction { Fraction }
 import ./reaction { Reaction, Written }
 import ./side { Term }
+import ./syntax { Equation }
 import ./warning { Warning }
 
 // `original` is the first reaction with the same ingredients and products.
@@ -10,18 +15,6 @@ pub data Duplicate { reaction: Size, original: Size }
 // Sides are `==` whatever their order. Labels and rates play no part.
 pub spec fn are_same(a: Reaction, b: Reaction) -> Bool {
   a.ingredients == b.ingredients and a.products == b.products
-}
-
-// Reactions that differ only in the order of their terms count as the same.
-pub proof fn term_order_is_ignored(a: Written, b: Written, first: Reaction, second: Reaction) {
-  require first.has_sides_of(a), second.has_sides_of(b)
-  require is_permutation(a.left, b.left), is_permutation(a.right, b.right)
-  claim are_same(first, second)
-
-  side.order_is_ignored(first.ingredients, second.ingredients, a.left, b.left)
-
-  // The same goes for the products.
-  side.order_is_ignored(first.products, second.products, a.right, b.right)
 }
 
 spec fn Duplicate.is_right(self, reactions: [Reaction]) -> Bool {
@@ -43,6 +36,25 @@ pub spec fn are_the_duplicates(found: [Duplicate], reactions: [Reaction]) -> Boo
   every one in found { one.is_right(reactions) }
     and has_every_repeat(found, reactions)
     and found.strictly_sorted((a, b) => a.reaction < b.reaction)
+}
+
+spec fn names_and_amounts(terms: [syntax.Term]) -> [(Str, Fraction)] {
+  terms.map(term => (term.name.text, term.amount))
+}
+
+spec fn differ_only_in_order(a: Equation, b: Equation) -> Bool {
+  is_permutation(names_and_amounts(a.left), names_and_amounts(b.left))
+    and is_permutation(names_and_amounts(a.right), names_and_amounts(b.right))
+}
+
+pub spec fn has_every_reordering(found: [Duplicate], equations: [Equation]) -> Bool {
+  every later in 0..equations.size {
+    every earlier in 0..later {
+      if differ_only_in_order(equations[earlier], equations[later]) {
+        found.any(one => one.reaction == later)
+      }
+    }
+  }
 }
 
 pub fn find(reactions: [Reaction]) -> List<Duplicate> {

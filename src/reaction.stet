@@ -35,7 +35,7 @@ pub spec fn equations_in(lines: [Line]) -> [Equation] {
 }
 
 // The terms are the text's, with an index in place of each name.
-spec fn stand_for(terms: [Term], named: [syntax.Term], species: [Species]) -> Bool {
+pub spec fn stand_for(terms: [Term], named: [syntax.Term], species: [Species]) -> Bool {
   terms.size == named.size and every at, term in terms {
     term.species < species.size
       and species[term.species].name == named[at].name.text
@@ -43,7 +43,7 @@ spec fn stand_for(terms: [Term], named: [syntax.Term], species: [Species]) -> Bo
   }
 }
 
-spec fn Written.stands_for(self, equation: Equation, species: [Species]) -> Bool {
+pub spec fn Written.stands_for(self, equation: Equation, species: [Species]) -> Bool {
   @position == equation.position
     and @label == (equation.label else "")
     and stand_for(@left, equation.left, species)
@@ -112,7 +112,7 @@ pub spec fn Reaction.has_sides_of(self, written: Written) -> Bool {
     and side.is_reduced(@products)
 }
 
-spec fn Reaction.is_made_from(self, written: Written) -> Bool {
+pub spec fn Reaction.is_made_from(self, written: Written) -> Bool {
   @has_sides_of(written)
     and @position == written.position
     and @label == written.label
@@ -132,6 +132,12 @@ pub spec fn are_readings_of(
 ) -> Bool {
   reactions.size == equations.size
     and every at, one in reactions { one.is_reading_of(equations[at], species) }
+}
+
+pub spec fn Reaction.keeps_ingredients_of(self, equation: Equation, species: [Species]) -> Bool {
+  every term in equation.left {
+    any index, one in species { one.name == term.name.text and @ingredients.has(index) }
+  }
 }
 
 pub spec fn Reaction.is_judged_rightly(self, species: [Species]) -> Bool {

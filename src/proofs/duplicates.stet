@@ -1,0 +1,88 @@
+// Why reactions that differ only in the order of their terms are found to be duplicates.
+
+part of duplicates
+
+pub proof fn reorderings_are_found(
+  found: [Duplicate],
+  reactions: [Reaction],
+  equations: [Equation],
+  species: [Species],
+) {
+  require are_the_duplicates(found, reactions)
+  require reaction.are_readings_of(reactions, equations, species)
+  require catalog.has_distinct_names(species)
+  claim has_every_reordering(found, equations)
+
+  prove every later in 0..equations.size {
+    every earlier in 0..later {
+      if differ_only_in_order(equations[earlier], equations[later]) {
+        are_same(reactions[earlier], reactions[later])
+      }
+    }
+  } by {
+    term_order_is_ignored(
+      reactions[earlier],
+      reactions[later],
+      equations[earlier],
+      equations[later],
+      species,
+    )
+  }
+}
+
+proof fn term_order_is_ignored(
+  first: Reaction,
+  second: Reaction,
+  a: Equation,
+  b: Equation,
+  species: [Species],
+) {
+  require first.is_reading_of(a, species), second.is_reading_of(b, species)
+  require differ_only_in_order(a, b), catalog.has_distinct_names(species)
+  claim are_same(first, second)
+
+  prove every x: Written {
+    every y: Written {
+      if x.stands_for(a, species)
+          and first.is_made_from(x)
+          and y.stands_for(b, species)
+          and second.is_made_from(y) {
+        are_same(first, second)
+      }
+    }
+  } by {
+    lookup_keeps_a_reordering(x.left, y.left, a.left, b.left, species)
+    side.order_is_ignored(first.ingredients, second.ingredients, x.left, y.left)
+
+    // The same goes for the products.
+    lookup_keeps_a_reordering(x.right, y.right, a.right, b.right, species)
+    side.order_is_ignored(first.products, second.products, x.right, y.right)
+  }
+}
+
+spec fn term_for(pair: (Str, Fraction), species: [Species]) -> Term {
+  index = species.find_where(one => one.name == pair.0) else 0
+  Term { species: Size.of(index) else 0, amount: pair.1 }
+}
+
+proof fn lookup_keeps_a_reordering(
+  a: [Term],
+  b: [Term],
+  a_named: [syntax.Term],
+  b_named: [syntax.Term],
+  species: [Species],
+) {
+  require reaction.stand_for(a, a_named, species), reaction.stand_for(b, b_named, species)
+  require is_permutation(names_and_amounts(a_named), names_and_amounts(b_named))
+  require catalog.has_distinct_names(species)
+  claim is_permutation(a, b)
+
+  prove a == names_and_amounts(a_named).map(pair => term_for(pair, species))
+  prove b == names_and_amounts(b_named).map(pair => term_for(pair, species))
+
+  permutation_map(
+    names_and_amounts(a_named),
+    names_and_amounts(b_named),
+    pair => term_for(pair, species),
+  )
+}
