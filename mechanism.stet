@@ -62,6 +62,17 @@ export fn read(source: [u8]) -> Mechanism fails Unreadable {
     duplicates.has_every_reordering(result.duplicates, reaction.equations_in(parsed))
   }
 
+  // A chemist who only looks at the warnings misses no unbalanced reaction and no duplicate.
+  claim if succeeds {
+    reaction.warns_of_each_unbalanced(result.warnings, result.reactions)
+  }
+
+  claim if succeeds {
+    every repeat in result.duplicates {
+      warning.is_among(:duplicate, result.reactions[repeat.reaction].position, result.warnings)
+    }
+  }
+
   lines = syntax.parse(source)
 
   var warnings = List<Warning>()

@@ -170,9 +170,19 @@ pub fn Reaction.of(written: Written, species: [Species]) -> Reaction {
   }
 }
 
+pub spec fn warns_of_each_unbalanced(warnings: [Warning], reactions: [Reaction]) -> Bool {
+  every one in reactions {
+    if one.balance is :unbalanced { warning.is_among(:unbalanced, one.position, warnings) }
+  }
+}
+
 pub fn warnings_about(reactions: [Reaction]) -> List<Warning> {
+  claim warns_of_each_unbalanced(result, reactions)
+
   var warnings = List<Warning>(), label_lines = Map<Text, Int>()
-  for Reaction { position, label, rate, balance: verdict, atoms, .. } in reactions {
+  for at, Reaction { position, label, rate, balance: verdict, atoms, .. } in reactions {
+    invariant warns_of_each_unbalanced(warnings, reactions[..at])
+
     if label_lines.get(label) is some(first) {
       message = "the label {label} is already used on line {first}"
       warnings.push(Warning { position, kind: :repeated_label, message })

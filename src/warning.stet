@@ -11,3 +11,7 @@ pub type WarningKind =
   | duplicate
 
 pub data Warning { position: Position, kind: WarningKind, message: Text }
+
+pub spec fn is_among(kind: WarningKind, position: Position, warnings: [Warning]) -> Bool {
+  warnings.any(one => one.kind == kind and one.position == position)
+}
