@@ -106,8 +106,34 @@ pub fn Fraction.of(whole: Int) -> Fraction {
   Fraction { numerator: Integer.from_int(whole), denominator: Nat.from_u64(1) }
 }
 
+spec fn are_digits(text: [u8]) -> Bool {
+  text.size > 0 and every byte in text { '0' <= byte <= '9' }
+}
+
+// What a number with no sign stands for, or none if the text isn't one.
+pub spec fn value_of(text: [u8]) -> Ratio? {
+  if text.cut('/') is (top, some(bottom)) {
+    if not are_digits(top) or not are_digits(bottom) or value_of_digits(bottom, 10) == 0 {
+      return none
+    }
+
+    return Ratio { top: value_of_digits(top, 10), bottom: value_of_digits(bottom, 10) }
+  }
+
+  (whole, after_point) = text.cut('.')
+  places = after_point else []
+  if not are_digits(whole + places) { return none }
+  Ratio { top: value_of_digits(whole + places, 10), bottom: big.power(10, places.size) }
+}
+
+pub spec fn Fraction.is_spelled(self, text: [u8]) -> Bool {
+  value_of(text) is some(ratio) and @is_exactly(ratio)
+}
+
 // Reads a number with no sign, such as 2, 0.35, .5 or 1/3.
 pub fn Fraction.parse(text: Str) -> Fraction? {
+  claim if result is some(number) { number.is_spelled(text) } else { value_of(text) is none }
+
   if text.cut('/') is (top, some(bottom)) {
     denominator = try parse_digits(bottom)
     if denominator.is_zero() { return none }

@@ -37,6 +37,23 @@ pub type Statement = blank | species(List<Declaration>) | reaction(Equation)
 // `comment` is what followed the `#`.
 pub data Line { statement: Statement, comment: Str? }
 
+// An amount is exactly what its digits say, or 1 if it has none, and is above 0.
+spec fn Term.has_its_amount(self) -> Bool {
+  @amount.ratio().top > 0 and @amount.is_spelled(if @written.is_empty() { "1" } else { @written })
+}
+
+// A parameter's value is the float that's nearest to its digits.
+spec fn Parameter.has_its_value(self) -> Bool {
+  @text.to_float() is some(nearest) and identical(nearest, @value)
+}
+
+pub spec fn Statement.has_its_numbers(self) -> Bool {
+  :reaction(equation) = self else return true
+  equation.left.all(term => term.has_its_amount())
+    and equation.right.all(term => term.has_its_amount())
+    and equation.rate.all(parameter => parameter.has_its_value())
+}
+
 const amount_bytes = ascii_set("0123456789./")
 const word_bytes = ascii_set_where(c => c.is_letter() or c.is_digit() or c == '_')
 const label_bytes = ascii_set_where(c => word_bytes.has(c) or c == '.')
@@ -45,6 +62,10 @@ const value_bytes = ascii_set_where(c => word_bytes.has(c) or c is '.' | '+' | '
 
 // Returns every line, blank ones included, or fails with the first mistake of each bad line.
 pub fn parse(source: [u8]) -> List<Line> fails Unreadable {
+  claim if succeeds {
+    every line in result { line.statement.has_its_numbers() }
+  }
+
   var lines = List<Line>(), mistakes = List<Mistake>()
   for index, bytes in split_lines(source) {
     line = parse_line(bytes, index + 1) catch error {
@@ -68,6 +89,8 @@ fn split_lines(source: [u8]) -> List<[u8]> {
 }
 
 fn parse_line(bytes: [u8], number: Int) -> Line fails ParseError {
+  claim if succeeds { result.statement.has_its_numbers() }
+
   text = bytes.utf8() else {
     var offset = 0
     while bytes.decode_char(offset) is some((_, size)) { offset += size }
@@ -88,6 +111,8 @@ fn parse_line(bytes: [u8], number: Int) -> Line fails ParseError {
 type Parser { scanner: Scanner, line: Int }
 
 fn Parser.statement(edit self) -> Statement {
+  claim if succeeds { result.has_its_numbers() }
+
   if @is_at_end() { return :blank }
 
   position = @position()
@@ -147,12 +172,16 @@ fn Parser.declaration(edit self) -> Declaration {
 }
 
 fn Parser.terms(edit self) -> List<Term> {
+  claim if succeeds { result.all(term => term.has_its_amount()) }
+
   var terms: List<Term> = [@term()]
   while @scanner.eat_token("+") { terms.push(@term()) }
   terms
 }
 
 fn Parser.term(edit self) -> Term {
+  claim if succeeds { result.has_its_amount() }
+
   written = @scanner.eat_word(amount_bytes)
   if written.is_empty() {
     return Term { name: @name(), written, amount: Fraction.of(1) }
@@ -189,6 +218,8 @@ fn Parser.name(edit self) -> Word {
 }
 
 fn Parser.parameters(edit self) -> List<Parameter> {
+  claim if succeeds { result.all(parameter => parameter.has_its_value()) }
+
   var parameters = List<Parameter>(), names = Set<Text>()
   loop {
     name = @scanner.eat_word(word_bytes)
@@ -208,6 +239,8 @@ fn Parser.parameters(edit self) -> List<Parameter> {
 }
 
 fn Parser.parameter(edit self, name: Str) -> Parameter {
+  claim if succeeds { result.has_its_value() }
+
   text = @scanner.eat_word(value_bytes)
   start = @scanner.offset() - text.size
   number =

@@ -30,6 +30,27 @@ test "a reaction has a label, two sides and a rate" {
   ]
 }
 
+test "a rate parameter keeps all of its digits, up to the ends of a float's range" {
+  (text, value) = each(
+    ("1.23456789e-12", 1.23456789e-12),
+    ("+1.2345678901234567E+3", 1234.5678901234567),
+    ("0.000000000000000000000000000000000600", 6e-34),
+    ("-12345678901234567890", -1.2345678901234567e19),
+    ("1.7976931348623157e308", F64.max_value()),
+    ("4.9e-324", F64.from_bits(1)),
+    ("0.000000000000e-999", 0.0),
+  )
+
+  expect equation("A -> B ; k = {text}").rate == [Parameter { name: "k", text, value }]
+}
+
+test "any finite float can be a rate parameter" (bits: u64) {
+  value = F64.from_bits(bits)
+  if value.is_finite() {
+    expect equation("A -> B ; k = {value}").rate[0].value == value
+  }
+}
+
 test "one side may be empty, as for an emission or a deposition" {
   expect equation("-> NO").left.is_empty()
   expect equation(each("HNO3 ->", "HNO3 -> ; k = 0")).right.is_empty()
@@ -71,6 +92,8 @@ test "a mistake is located" {
     ("A -> 1/0 B", "6: expected an amount such as 2, 0.35 or 1/3"),
     ("A -> 0.0 B", "6: an amount can't be 0"),
     ("A -> 1e+3 B", "7: an amount can't have an exponent, so put a space here if this is a name"),
+    ("A -> 2E1", "7: an amount can't have an exponent, so put a space here if this is a name"),
+    ("A -> 1E-3 B", "7: an amount can't have an exponent, so put a space here if this is a name"),
     ("A -> 0.5 (B + C)", "10: the parentheses in a name have to pair up"),
     ("A -> B ;", "9: expected a rate parameter, such as `k = 1.8e-12`"),
     ("A -> B ; 1e-12", "10: expected a rate parameter, such as `k = 1.8e-12`"),
@@ -78,6 +101,9 @@ test "a mistake is located" {
     ("A -> B ; k = nan", "14: expected a number such as 1.8e-12"),
     ("A -> B ; k = 1e999", "14: this number is outside the range of a 64-bit float"),
     ("A -> B ; k = 1e-999", "14: this number is outside the range of a 64-bit float"),
+    ("A -> B ; k = -1.8e308", "14: this number is outside the range of a 64-bit float"),
+    ("A -> B ; k = 2e-324", "14: this number is outside the range of a 64-bit float"),
+    ("A -> B ; k = 1.8d-12", "14: expected a number such as 1.8e-12"),
     ("A -> B ; k = 1, k = 2", "17: k is given twice"),
     ("A -> B ; k = 2*T", "15: expected `,` or the end of the line"),
     ("species", "8: expected a species"),
