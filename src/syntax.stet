@@ -60,14 +60,53 @@ const label_bytes = ascii_set_where(c => word_bytes.has(c) or c == '.')
 const name_bytes = ascii_set_where(c => word_bytes.has(c) or c is '(' | ')')
 const value_bytes = ascii_set_where(c => word_bytes.has(c) or c is '.' | '+' | '-')
 
+// A line ends at LF or CR LF, and the last needn't have an end. A byte order mark is part of none.
+spec fn lines_of(source: [u8]) -> [[u8]] {
+  parts = (source.strip_prefix([0xef, 0xbb, 0xbf]) else source).parts('\n')
+  ended = if parts[parts.size - 1].is_empty() { parts[..parts.size - 1] } else { parts }
+  ended.map(part => if part.last() == '\r' { part[..part.size - 1] } else { part })
+}
+
+// Only a line that has nothing but whitespace before its comment is passed over.
+spec fn Line.is_reading_of(self, bytes: [u8], number: Int) -> Bool {
+  (code, comment) = bytes.cut('#')
+  @comment == comment and @statement.is_reading_of(code, number)
+}
+
+spec fn Statement.is_reading_of(self, code: [u8], number: Int) -> Bool {
+  (self is :blank) == code.all(byte => byte.is_space())
+    and (if self is :reaction(equation) { equation.position.line == number })
+    and @has_its_numbers()
+}
+
+spec fn is_readable(bytes: [u8], number: Int) -> Bool { parse_line(bytes, number) succeeds }
+
+spec fn blames_each_bad_line(mistakes: [Mistake], lines: [[u8]]) -> Bool {
+  every mistake in mistakes { 1 <= mistake.position.line <= lines.size }
+    and every at, bytes in lines {
+      mistakes.any(mistake => mistake.position.line == at + 1) == not is_readable(bytes, at + 1)
+    }
+}
+
 // Returns every line, blank ones included, or fails with the first mistake of each bad line.
 pub fn parse(source: [u8]) -> List<Line> fails Unreadable {
   claim if succeeds {
-    every line in result { line.statement.has_its_numbers() }
+    result.size == lines_of(source).size
+      and every at, line in result { line.is_reading_of(lines_of(source)[at], at + 1) }
   }
+
+  // A line is blamed exactly when it's bad in itself, whatever is on the others.
+  claim succeeds == every at, bytes in lines_of(source) { is_readable(bytes, at + 1) }
+  claim if fails unreadable { blames_each_bad_line(unreadable.mistakes, lines_of(source)) }
 
   var lines = List<Line>(), mistakes = List<Mistake>()
   for index, bytes in split_lines(source) {
+    invariant blames_each_bad_line(mistakes, lines_of(source)[..index])
+    invariant if mistakes.is_empty() {
+      lines.size == index
+        and every at, line in lines { line.is_reading_of(lines_of(source)[at], at + 1) }
+    }
+
     line = parse_line(bytes, index + 1) catch error {
       position = Position { line: index + 1, column: error.offset + 1 }
       mistakes.push(Mistake { position, message: error.message })
@@ -82,6 +121,8 @@ pub fn parse(source: [u8]) -> List<Line> fails Unreadable {
 }
 
 fn split_lines(source: [u8]) -> List<[u8]> {
+  claim result == lines_of(source)
+
   byte_order_mark = "\u{feff}"
   var lines = (source.strip_prefix(byte_order_mark) else source).split('\n').list()
   if lines.last() is some([]) { _ = lines.pop() }
@@ -89,7 +130,7 @@ fn split_lines(source: [u8]) -> List<[u8]> {
 }
 
 fn parse_line(bytes: [u8], number: Int) -> Line fails ParseError {
-  claim if succeeds { result.statement.has_its_numbers() }
+  claim if succeeds { result.is_reading_of(bytes, number) }
 
   text = bytes.utf8() else {
     var offset = 0
@@ -111,7 +152,8 @@ fn parse_line(bytes: [u8], number: Int) -> Line fails ParseError {
 type Parser { scanner: Scanner, line: Int }
 
 fn Parser.statement(edit self) -> Statement {
-  claim if succeeds { result.has_its_numbers() }
+  proved require identical(@scanner, scan.new(@scanner.text))
+  claim if succeeds { result.is_reading_of(old @scanner.rest, old @line) }
 
   if @is_at_end() { return :blank }
 
