@@ -9,6 +9,28 @@ fn mistake_in(text: Str) -> BadFormula? {
 
 expect symbols.size == 118 + 1
 
+// Written out by the alphabet, and not copied from `symbols`, so that a slip in either one shows.
+const alphabetical = """
+  Ac Ag Al Am Ar As At Au  B Ba Be Bh Bi Bk Br  C Ca Cd Ce Cf Cl Cm Cn Co Cr Cs Cu  D Db Ds Dy
+  Er Es Eu  F Fe Fl Fm Fr  Ga Gd Ge  H He Hf Hg Ho Hs  I In Ir  K Kr  La Li Lr Lu Lv
+  Mc Md Mg Mn Mo Mt  N Na Nb Nd Ne Nh Ni No Np  O Og Os  P Pa Pb Pd Pm Po Pr Pt Pu
+  Ra Rb Re Rf Rg Rh Rn Ru  S Sb Sc Se Sg Si Sm Sn Sr  Ta Tb Tc Te Th Ti Tl Tm Ts
+  U  V  W  Xe  Y Yb  Zn Zr
+  """
+
+test "every element is accepted, and no other symbol of one or two letters is" {
+  capital = each("ABCDEFGHIJKLMNOPQRSTUVWXYZ".char_list())
+  endings = "abcdefghijklmnopqrstuvwxyz".char_list().map(letter => "{letter}") + [""]
+  for ending in endings {
+    symbol = "{capital}{ending}"
+    if alphabetical.words().has(symbol) {
+      expect spelled("{symbol}2") == "{symbol}2"
+    } else {
+      expect mistake_in(symbol) == BadFormula { offset: 0, message: "{symbol} isn't an element" }
+    }
+  }
+}
+
 test "atoms are added up across a formula" {
   expect spelled("O3") == "O3"
   expect spelled("CH3C(O)OONO2") == "C2 H3 O5 N1"
