@@ -1,115 +1,228 @@
-// Writes out generated mechanisms, and compares what's read with a plain model of the spec. The
-// proofs start after the text is parsed, so this is what checks the way from text to numbers.
+// Writes out generated mechanisms, and compares all that's read with a plain model of the spec. No
+// proof says how a line is split into its parts, so this is what checks the way from text to
+// numbers.
 
-import /mechanism
-import /src/fraction { Fraction }
+import /mechanism { Mechanism }
+import /src/side { Side }
+import ./drafts { Amount, Declaration, Equation, Line, Mention, Substance, Term }
 
-table Substance | spelling: Str | nitrogens: Int | oxygens: Int {
-  oxygen        | "O2"          | 0              | 2
-  nitric_oxide  | "NO"          | 1              | 1
-  dimer         | "(NO)2"       | 2              | 2
-  excited       | "O(1D)"       | 0              | 1
-  lumped        | "RO2"         | 0              | 0
-  undeclared    | "ONO"         | 0              | 0
-  third_body    | "M"           | 0              | 0
-  photon        | "hv"          | 0              | 0
-}
-
-const declarations = "species O2, NO, (NO)2, O(1D) = O, RO2 = ?"
-
-// The model counts in twelfths, so it needs no fractions.
-table Amount | spelling: Str | twelfths: Int {
-  implied    | ""            | 12
-  one        | "1.0"         | 12
-  two        | "2"           | 24
-  half       | ".5"          | 6
-  quarters   | "2/4"         | 6
-  third      | "1/3"         | 4
-}
-
-data Term { amount: Amount, substance: Substance }
-data Equation { left: List<Term>, right: List<Term> } where left.size + right.size > 0
-
-fn Equation.text(self, gap: Str) -> Text {
-  "{side_text(@left, gap)}{gap}->{gap}{side_text(@right, gap)}{gap};{gap}k{gap}={gap}1.0"
-}
-
-fn side_text(terms: [Term], gap: Str) -> Text {
-  terms.map(term => "{term.amount.spelling}{gap}{term.substance.spelling}").join("{gap}+{gap}")
-}
+const elements: List<Text> = ["Br", "C", "Cl", "D", "H", "N", "O", "S"]
 
 fn twelfths(terms: [Term], substance: Substance) -> Int {
   terms.filter(term => term.substance == substance).sum(term => term.amount.twelfths)
 }
 
-fn Equation.balance(self) -> Str {
-  if (@left + @right).any(term => term.substance is :lumped | :undeclared) { return "unchecked" }
-  if atoms(@left) == atoms(@right) { "balanced" } else { "unbalanced" }
+fn atoms_in(substance: Substance, element: Str) -> Int {
+  substance.atoms.words().list().count(atom => atom == element)
 }
 
-fn atoms(terms: [Term]) -> (Int, Int) {
-  (
-    terms.sum(term => term.amount.twelfths * term.substance.nitrogens),
-    terms.sum(term => term.amount.twelfths * term.substance.oxygens),
-  )
+// Writes twelfths as the reader writes a fraction. A float is exact for quarters.
+fn spelled(count: Int) -> Text {
+  if count % 3 == 0 { return "{F64(count) / 12.0}" }
+  "{count / count.gcd(12)}/{12 / count.gcd(12)}"
 }
 
-fn Equation.is_like(self, other: Equation) -> Bool {
-  Substance.all.all(
-    substance => twelfths(@left, substance) == twelfths(other.left, substance)
-      and twelfths(@right, substance) == twelfths(other.right, substance)
-  )
+fn without_repeats(substances: [Substance]) -> List<Substance> {
+  var firsts = List<Substance>()
+  for substance in substances { firsts.push_unique(substance) }
+  firsts
 }
 
-fn in_twelfths(amount: Fraction) -> Int {
-  "{amount.times(12)}".to_int() else panic("{amount} isn't a whole number of twelfths")
+// A reaction, with its place in the text and the total of each substance on each side.
+data Entry { equation: Equation, line: Int, column: Int, totals: List<(Int, Int)> }
+
+data Model { mentions: List<Mention>, species: List<Substance>, entries: List<Entry> }
+
+fn Model.of(lines: [Line]) -> Model {
+  mentions = drafts.mentions_in(lines)
+  declared_first = mentions.filter(one => one.is_declaration) + mentions
+  species = without_repeats(declared_first.map(one => one.substance))
+
+  var entries = List<Entry>()
+  for at, line in lines {
+    :reaction(equation) = line.statement else continue
+    totals = species.map(one => (twelfths(equation.left, one), twelfths(equation.right, one)))
+    entries.push(Entry { equation, line: at + 1, column: line.gap.spelling.size + 1, totals })
+  }
+
+  Model { mentions, species, entries }
 }
 
-fn expect_agreement(equations: [Equation], gap: Str) {
-  source = "{equations.map(one => one.text(gap)).join("\n")}\n{declarations}"
-  found = mechanism.read(source)
-  expect found.reactions.size == equations.size
+fn Model.declaration_of(self, substance: Substance) -> Mention? {
+  @mentions.first_where(one => one.is_declaration and one.substance == substance)
+}
 
-  for at, equation in equations {
-    reaction = found.reactions[at]
-    expect reaction.position.line == at + 1
-    expect reaction.balance.name == equation.balance()
+fn Model.has_formula(self, substance: Substance) -> Bool {
+  substance.is_built_in() or (substance != :lumped and @declaration_of(substance) is not none)
+}
 
-    original = equations[..at].find_where(earlier => earlier.is_like(equation))
-    expect found.duplicates.first_where(one => one.reaction == at)?.original == original
+// Each element's atoms on the left and on the right, or none if the reaction is unchecked.
+fn Model.atoms(self, equation: Equation) -> List<(Text, Text, Text)>? {
+  if (equation.left + equation.right).any(term => not @has_formula(term.substance)) { return none }
 
-    warnings = found.warnings.filter(one => one.position.line == at + 1).map(one => one.kind)
-    expect warnings.has(:duplicate) == (original is not none)
-    expect warnings.has(:unbalanced) == (equation.balance() == "unbalanced")
+  var counts = List<(Text, Text, Text)>()
+  for element in elements {
+    left = equation.left.sum(term => term.amount.twelfths * atoms_in(term.substance, element))
+    right = equation.right.sum(term => term.amount.twelfths * atoms_in(term.substance, element))
+    if left + right > 0 { counts.push((element, spelled(left), spelled(right))) }
+  }
 
-    for substance in Substance.all {
-      loss = twelfths(equation.left, substance)
-      gain = twelfths(equation.right, substance)
-      index = found.species.find_where(species => species.name == substance.spelling) else {
-        expect loss + gain == 0
-        continue
+  counts
+}
+
+fn Model.balance(self, equation: Equation) -> Text {
+  counts = @atoms(equation) else return "unchecked"
+  if counts.all(((_, left, right)) => left == right) { "balanced" } else { "unbalanced" }
+}
+
+fn Model.original_of(self, at: Size) -> Size? {
+  @entries[..at].find_where(earlier => earlier.totals == @entries[at].totals)
+}
+
+// Each warning's line, column, kind and message.
+fn Model.warnings(self) -> List<(Int, Int, Text, Text)> {
+  var warnings = List<(Int, Int, Text, Text)>()
+  for at, mention in @mentions {
+    Mention { substance, line, column, .. } = mention
+    if @declaration_of(substance) is some(first) {
+      if mention.is_declaration and mention != first {
+        message = "{substance.spelling} is already declared on line {first.line}"
+        warnings.push((line, column, "repeated_species", message))
       }
-
-      assists = loss + gain > 0 and (loss == gain or substance is :third_body | :photon)
-      expect reaction.assistants.has(index) == assists
-      expect reaction.ingredients.has(index) == (loss > 0)
-
-      entries = found.changes
-        .filter(change => change.reaction == at and change.species == index)
-        .map(
-          change => (in_twelfths(change.loss), in_twelfths(change.gain), in_twelfths(change.net))
-        )
-      expect entries == if assists or loss == gain { [] } else { [(loss, gain, gain - loss)] }
+    } else if not substance.is_built_in()
+        and @mentions[..at].all(one => one.substance != substance) {
+      message = "{substance.spelling} isn't declared, so its reactions are unchecked"
+      warnings.push((line, column, "undeclared_species", message))
     }
   }
 
+  for at, entry in @entries {
+    for (kind, message) in @warnings_about(at) {
+      warnings.push((entry.line, entry.column, kind, message))
+    }
+  }
+
+  warnings
+}
+
+fn Model.warnings_about(self, at: Size) -> List<(Text, Text)> {
+  equation = @entries[at].equation
+  var warnings = List<(Text, Text)>()
+  if equation.label is some(label)
+      and @entries[..at].first_where(one => one.equation.label == label) is some(first) {
+    warnings.push(
+      ("repeated_label", "the label {label.spelling} is already used on line {first.line}")
+    )
+  }
+
+  if equation.parameters().is_empty() {
+    warnings.push(("missing_rate", "this reaction has no rate"))
+  }
+
+  uneven = (@atoms(equation) else []).filter(((_, left, right)) => left != right)
+  if not uneven.is_empty() {
+    details = uneven.map(((element, left, right)) => "{element} {left} -> {right}").join(", ")
+    warnings.push(("unbalanced", "atoms don't balance: {details}"))
+  }
+
+  if @original_of(at) is some(original) {
+    warnings.push(
+      ("duplicate", "this is a duplicate of the reaction on line {@entries[original].line}")
+    )
+  }
+
+  warnings
+}
+
+fn expect_agreement(lines: [Line]) {
+  source = drafts.text_of(lines)
+  found = mechanism.read(source)
+  model = Model.of(lines)
+
+  expect_species(found, model)
+  expect found.reactions.size == model.entries.size
+  for at in 0..model.entries.size {
+    expect_reaction(found, model, at)
+    expect_row(found, model, at)
+  }
+
+  warnings = found.warnings.map(
+    one => (one.position.line, one.position.column, "{one.kind.name}", one.message)
+  )
+  expect warnings.sorted() == model.warnings().sorted()
+  expect warnings.map(((line, column, _, _)) => (line, column)).is_sorted()
+
+  expect found.tidy.lines().map(line => single_spaced(line.cut('#').0)) == lines.map(evenly_spaced)
   expect_faithful_tidy(source)
+}
+
+fn expect_species(found: Mechanism, model: Model) {
+  expect found.species.map(one => one.name) == model.species.map(one => "{one.spelling}")
+  for at, substance in model.species {
+    expect found.species[at].kind.name
+      == if substance.is_built_in() { substance.name } else { "chemical" }
+
+    var atoms = Map<Text, Int>()
+    for atom in substance.atoms.words() { atoms.increment(atom) }
+    expect found.species[at].formula
+      == if model.has_formula(substance) { some(atoms) } else { none }
+  }
+}
+
+fn expect_reaction(found: Mechanism, model: Model, at: Size) {
+  Entry { equation, line, column, .. } = model.entries[at]
+  reaction = found.reactions[at]
+  expect (reaction.position.line, reaction.position.column) == (line, column)
+  expect reaction.label == (equation.label?.spelling else "")
+  expect reaction.rate.map(one => (one.name, one.text, one.value))
+    == equation.parameters().map(((name, number)) => (name, "{number.spelling}", number.value))
+
+  expect_side(found, reaction.ingredients, equation.left)
+  expect_side(found, reaction.products, equation.right)
+
+  expect reaction.balance.name == model.balance(equation)
+  expect reaction.atoms.map(count => (count.element, "{count.left}", "{count.right}"))
+    == (model.atoms(equation) else [])
+
+  originals = found.duplicates.filter(one => one.reaction == at).map(one => one.original)
+  expect originals == if model.original_of(at) is some(original) { [original] } else { [] }
+}
+
+fn expect_side(found: Mechanism, amounts: Side, terms: [Term]) {
+  expect amounts.map((index, amount) => "{amount} {found.species[index].name}")
+    == without_repeats(terms.map(term => term.substance))
+      .map(one => "{spelled(twelfths(terms, one))} {one.spelling}")
+}
+
+fn expect_row(found: Mechanism, model: Model, at: Size) {
+  var assistants = List<Size>(), row = List<Text>()
+  for index, (loss, gain) in model.entries[at].totals {
+    if loss + gain == 0 { continue }
+    if loss == gain or model.species[index].is_built_in() {
+      assistants.push(index)
+    } else {
+      row.push("{index}: {spelled(gain)} - {spelled(loss)} = {spelled(gain - loss)}")
+    }
+  }
+
+  expect found.reactions[at].assistants == assistants
+  expect found.changes
+      .filter(one => one.reaction == at)
+      .map(one => "{one.species}: {one.gain} - {one.loss} = {one.net}")
+    == row
+}
+
+fn single_spaced(text: Str) -> Text { text.words().list().join(" ") }
+
+fn evenly_spaced(line: Line) -> Text {
+  single_spaced(Line { ..line, gap: :space }.code()).replace(" :", ":").replace(" ,", ",")
 }
 
 fn expect_faithful_tidy(source: Str) {
   found = mechanism.read(source) catch _ { return }
   again = mechanism.read(found.tidy)
   expect without_blanks(found.tidy) == without_blanks(source)
+  expect comments_in(found.tidy) == comments_in(source)
   expect again.tidy == found.tidy
   expect (again.species, again.changes, again.duplicates)
     == (found.species, found.changes, found.duplicates)
@@ -121,22 +234,48 @@ fn expect_faithful_tidy(source: Str) {
     )
 }
 
+fn comments_in(text: Str) -> List<Str?> { text.lines().map(line => line.cut('#').1?.trim_end()) }
+
 fn without_blanks(text: Str) -> List<Text> {
   text.lines().map(line => line.words().list().join(""))
 }
 
-test "the reader agrees with the model" (equations: List<Equation>, is_spaced: Bool) {
-  // Generated equations are seldom alike or balanced, so some that are get added.
-  reordered =
-    equations.map(one => Equation { left: one.left.reversed(), right: one.right.reversed() })
-  even = equations.map(one => Equation { left: one.left + one.right, right: one.right + one.left })
-  expect_agreement(equations + reordered + even, if is_spaced { " \t" } else { "" })
+fn line_of(statement: drafts.Statement) -> Line {
+  Line { statement, comment: none, gap: :space, has_cr: false }
+}
+
+// Declares every substance but one.
+fn usual_declarations() -> Line {
+  substances = Substance.all.filter(one => not one.is_built_in() and one != :nitrite)
+  line_of(:species(substances.map(substance => Declaration { substance, is_bare: true })))
+}
+
+test "the reader agrees with the model" (drafted: List<Line>, is_declared: Bool) {
+  // Generated reactions are seldom alike, balanced or even checked, so some that are get added.
+  var lines = copy drafted
+  for line in drafted {
+    :reaction(one) = line.statement else continue
+    reordered = Equation { ..one, left: one.left.reversed(), right: one.right.reversed() }
+    even = Equation { ..one, label: none, left: one.left + one.right, right: one.right + one.left }
+    lines.push(Line { ..line, statement: :reaction(reordered) })
+    lines.push(Line { ..line, statement: :reaction(even) })
+  }
+
+  if is_declared { lines.push(usual_declarations()) }
+  expect_agreement(lines)
 }
 
 test "the reader agrees with the model on every reaction of one species to one" {
   terms = Substance.all.flat_map(substance => Amount.all.map(amount => Term { amount, substance }))
   left = each(terms)
-  expect_agreement(terms.map(right => Equation { left: [left], right: [right] }), " ")
+  equations = terms.map(right => Equation {
+    label: none,
+    left: [left],
+    right: [right],
+    rate: [:one, none, none],
+  })
+
+  expect_agreement(equations.map(one => line_of(:reaction(one))) + [usual_declarations()])
 }
 
 const pieces: List<Text> = [
