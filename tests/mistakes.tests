@@ -1,0 +1,61 @@
+// Puts mistakes into generated mechanisms, and expects each to be located, and nothing else.
+
+import /mechanism
+import ./drafts { Line }
+
+// Each goes at the end of a reaction that has products and no rate. `offset` is where it shows.
+table Slip   | ending: Str | offset: Int | message: Str {
+  no_term    | "+"         | 1           | "expected a species"
+  no_plus    | " NO"       | 1           | "expected `+`, `;` or the end of the line"
+  negative   | "-0.1 NO"   | 0           | "expected `+`, `;` or the end of the line"
+  zero       | "+0 NO"     | 1           | "an amount can't be 0"
+  expression | ";k=2*T"    | 4           | "expected `,` or the end of the line"
+  too_small  | ";k=1e-400" | 3           | "this number is outside the range of a 64-bit float"
+  lone_cr    | "#\rNO->"   | 1           | "a line has to end in LF or CR LF, and not in CR alone"
+}
+
+fn mistakes_in(source: Str) -> List<(Int, Int, Text)> {
+  _ = mechanism.read(source) catch unreadable {
+    return unreadable.mistakes.map(bad => (bad.position.line, bad.position.column, bad.message))
+  }
+
+  []
+}
+
+test "each bad line is located among good ones" (drafted: List<(Line, Slip?)>, has_mark: Bool) {
+  var source = if has_mark { "\u{feff}" } else { "" }, expected = List<(Int, Int, Text)>()
+  for at, (line, slip) in drafted {
+    if slip is some(one)
+        and line.statement is :reaction(equation)
+        and not equation.right.is_empty() {
+      start = Line {
+        ..line,
+        statement: :reaction(drafts.Equation { ..equation, rate: [none; 3] }),
+      }.code()
+
+      source.add("{start}{one.ending}\n")
+      expected.push((at + 1, start.size + one.offset + 1, one.message))
+    } else {
+      source.add(line.text())
+    }
+  }
+
+  expect mistakes_in(source) == expected
+}
+
+test "each declaration that clashes with the first is located" (lines: List<Line>) {
+  var expected = List<(Int, Int, Text)>()
+  for mention in drafts.mentions_in(lines) {
+    if mention.is_declaration and mention.substance is :oxygen | :excited | :lumped {
+      message =
+        "{mention.substance.spelling} is already declared on line 1, with a different formula"
+      expected.push((mention.line + 1, mention.column, message))
+    }
+  }
+
+  expect mistakes_in("species O2 = O3, O(1D) = ?, RO2 = O2\n{drafts.text_of(lines)}") == expected
+}
+
+test "a declaration that clashes is only reported once every line parses" {
+  expect mistakes_in("species M = N2\nA -> B +") == [(2, 9, "expected a species")]
+}
