@@ -3,7 +3,10 @@ package mechanism
 import (
 	"errors"
 	"fmt"
+	"math/big"
+	"math/rand"
 	"reflect"
+	"strconv"
 	"sync"
 	"testing"
 )
@@ -72,6 +75,41 @@ func TestTidy(t *testing.T) {
 func TestLongAmountsArriveExactly(t *testing.T) {
 	const amount = "123456789012345678901234567890123456789012345678901/100000000000000000000000000000000"
 	expectPrinted(t, mustRead(t, "A -> "+amount+" B").Reactions[0].Products[0].Amount, amount)
+}
+
+// Go's own parsers say what each number is. The lengths cross several 64-bit digits.
+func TestNumbersAgreeWithGo(t *testing.T) {
+	random := rand.New(rand.NewSource(1))
+	digits := func(count int) string {
+		text := []byte{byte('1' + random.Intn(9))}
+		for len(text) < count {
+			text = append(text, byte('0'+random.Intn(10)))
+		}
+		return string(text)
+	}
+	for round := 0; round < 1000; round++ {
+		size := 1 + round%80
+		used := digits(size) + "/" + digits(1+random.Intn(80))
+		made := digits(1+random.Intn(80)) + "." + digits(size)
+		rate := fmt.Sprintf("%s.%se%d", digits(1), digits(size), random.Intn(630)-323)
+		count := digits(1 + round%18)
+		source := fmt.Sprintf("species X = C%s\n%s X -> %s X ; k = %s", count, used, made, rate)
+
+		loss, _ := new(big.Rat).SetString(used)
+		gain, _ := new(big.Rat).SetString(made)
+		value, _ := strconv.ParseFloat(rate, 64)
+		carbons, _ := new(big.Rat).SetString(count)
+
+		m := mustRead(t, source)
+		expectPrinted(t, m.Species[0].Formula["C"], count)
+		expectPrinted(t, m.Changes, fmt.Sprint([]Change{{0, 0, loss, gain, new(big.Rat).Sub(gain, loss)}}))
+		expectPrinted(t, m.Reactions[0].Rate, fmt.Sprint([]Parameter{{"k", rate, value}}))
+		expectPrinted(t, m.Reactions[0].Atoms,
+			fmt.Sprint([]AtomCount{{"C", new(big.Rat).Mul(loss, carbons), new(big.Rat).Mul(gain, carbons)}}))
+		if t.Failed() {
+			t.Fatalf("the text was:\n%s", source)
+		}
+	}
 }
 
 func TestWarnings(t *testing.T) {
