@@ -3,6 +3,15 @@ fn equation(text: Str) -> Equation {
   found
 }
 
+fn reaction_in(text: Str) -> Equation? {
+  lines = parse(text) catch _ { return none }
+  if lines is [Line { statement: :reaction(found), .. }] { found } else { none }
+}
+
+fn is_name(text: Str) -> Bool {
+  reaction_in("{text} -> B") is some(found) and found.left is [only] and only.name.text == text
+}
+
 fn spelled(terms: [Term]) -> Text {
   terms.map(term => "{term.amount} {term.name.text}").join(", ")
 }
@@ -61,6 +70,34 @@ test "a label may be a number or the word species" {
   expect equation("{label} : 2 A -> B").label == label
 }
 
+test "each part of a reaction takes just the characters that README.md gives it" {
+  byte = u8(each(33..127))
+  character = "{Char(byte)}"
+  is_in_word = byte.is_letter() or byte.is_digit() or byte == '_'
+
+  expect is_name(character) == byte.is_letter()
+  expect is_name("A{character}A") == is_in_word
+  expect (reaction_in("R{character}1: A -> B")?.label == "R{character}1")
+    == (is_in_word or byte == '.')
+  expect (reaction_in("1{character}1 A -> B") is not none)
+    == (byte.is_digit() or byte is '.' | '/' | ':')
+  expect (reaction_in("A -> B ; {character} = 1") is not none) == byte.is_letter()
+  expect (reaction_in("A -> B ; k{character}k = 1") is not none) == is_in_word
+}
+
+test "a long line loses none of its terms, parameters or declarations" {
+  names = List.filled_by(1000, n => "N{n}")
+  sum = names.join(" + ")
+  found = equation("{sum} -> {sum} ; {names.map(name => "{name} = 1").join(", ")}")
+  expect found.left.map(term => "{term.name.text}") == names
+  expect found.right.map(term => "{term.name.text}") == names
+  expect found.rate.map(parameter => parameter.name) == names
+
+  source = "species {names.map(name => "{name} = ?").join(", ")}"
+  [Line { statement: :species(declared), .. }] = parse(source) else panic("expected species")
+  expect declared.map(one => "{one.name.text}") == names
+}
+
 test "a species is its own formula, has one, or has none" {
   [Line { statement: :species(found), .. }] =
     parse("species O3, ISOP=C5H8 , RO2 = ?") else panic("expected species")
@@ -105,6 +142,7 @@ test "a mistake is located" {
     ("A -> B ; k = 2e-324", "14: this number is outside the range of a 64-bit float"),
     ("A -> B ; k = 1.8d-12", "14: expected a number such as 1.8e-12"),
     ("A -> B ; k = 1, k = 2", "17: k is given twice"),
+    ("A -> B ; E = 1, e = 2, E = 1", "24: E is given twice"),
     ("A -> B ; k = 2*T", "15: expected `,` or the end of the line"),
     ("species", "8: expected a species"),
     ("species O3 NO", "12: expected `,` or the end of the line"),

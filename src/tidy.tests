@@ -31,6 +31,13 @@ test "a long label or equation doesn't move the others" {
     == "A -> B ; k = 1\nA -> {long} ; k = 2\n{long}: A -> B ; k = 3\n"
 }
 
+test "a label or equation of the greatest width still moves the others" {
+  label = "R".repeat(22)
+  name = "X".repeat(59)
+  expect tidied("A->B;k=1\n{label}:A->{name};k=2")
+    == "{" ".repeat(24)}A -> B{" ".repeat(58)} ; k = 1\n{label}: A -> {name} ; k = 2\n"
+}
+
 expect tidied("") == ""
 expect tidied("\u{feff}A -> B # é  \r\n\r\n") == "A -> B  # é\n\n"
 expect tidied("A -> 2 E1") == "A -> 2 E1\n"
