@@ -37,10 +37,6 @@ spec fn agrees_with(one: Declaration, others: [Declaration]) -> Bool {
   }
 }
 
-proof fn equality_is_transitive(a: Formula?, b: Formula?, c: Formula?) {
-  claim if a == b and b == c { a == c }
-}
-
 // A species has the formula that it's declared with, and none is ever guessed.
 spec fn Species.is_as_declared(self, declarations: [Declaration]) -> Bool {
   has_no_atoms = @formula is some(atoms) and atoms.is_empty()
@@ -87,11 +83,11 @@ pub fn Catalog.declared_in(lines: [Line], edit warnings: List<Warning>) -> Catal
       mistakes.push(Mistake { position, message: "{name} is built in, and can't be declared" })
     } else if first_lines.get(name) is some(first) {
       message = "{name} is already declared on line {first}"
+
+      // A formula that matches the first declaration's matches all of the earlier ones.
       spec known = catalog.species[catalog.indexes[name]].formula
       prove every other in declarations[..at] {
         if other.formula == known and known == atoms { other.formula == atoms }
-      } by {
-        equality_is_transitive(other.formula, known, atoms)
       }
 
       if catalog.species[catalog.indexes[name]].formula == atoms {

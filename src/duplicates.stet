@@ -102,7 +102,6 @@ fn repeats_in(keys: [SortedSides]) -> List<Duplicate> {
 
   var originals = Map<SortedSides, Size>(), found = List<Duplicate>()
   for index, key in keys {
-    invariant every done in 0..index { originals.has(keys[done]) }
     invariant every seen, first in originals {
       first < index and keys[first] == seen and every earlier in 0..first { keys[earlier] != seen }
     }

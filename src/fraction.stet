@@ -97,6 +97,7 @@ pub proof fn comparison_is_exact(a: Fraction, b: Fraction, x: Ratio, y: Ratio) {
   require a.is_exactly(x), b.is_exactly(y)
   claim a.ratio().equals(b.ratio()) == x.equals(y)
 
+  // If the ratios are equal, `a` equals `y` by way of `x`.
   if x.equals(y) { equality_is_transitive(a.ratio(), x, y) }
 }
 

@@ -63,11 +63,7 @@ pub fn written_in(
 
   var written = List<Written>()
   for done, line in lines {
-    invariant known.extends(old known)
     invariant written.size == equations_in(lines[..done]).size
-    invariant every at, one in written {
-      one.stands_for(equations_in(lines[..done])[at], known.species)
-    }
 
     if line.statement is :reaction(equation) {
       written.push(Written.of(equation, edit known, edit warnings))
@@ -92,13 +88,10 @@ fn Written.of(equation: Equation, edit known: Catalog, edit warnings: List<Warni
 
 fn look_up(terms: [syntax.Term], edit known: Catalog, edit warnings: List<Warning>) -> List<Term> {
   claim known.extends(old known)
-
   claim stand_for(result, terms, known.species)
 
   var found = List<Term>()
-  for at, term in terms {
-    invariant known.extends(old known) and stand_for(found, terms[..at], known.species)
-
+  for term in terms {
     found.push(Term { species: known.index_of(term.name, edit warnings), amount: term.amount })
   }
 
@@ -180,9 +173,7 @@ pub fn warnings_about(reactions: [Reaction]) -> List<Warning> {
   claim warns_of_each_unbalanced(result, reactions)
 
   var warnings = List<Warning>(), label_lines = Map<Text, Int>()
-  for at, Reaction { position, label, rate, balance: verdict, atoms, .. } in reactions {
-    invariant warns_of_each_unbalanced(warnings, reactions[..at])
-
+  for Reaction { position, label, rate, balance: verdict, atoms, .. } in reactions {
     if label_lines.get(label) is some(first) {
       message = "the label {label} is already used on line {first}"
       warnings.push(Warning { position, kind: :repeated_label, message })

@@ -56,6 +56,8 @@ proof fn term_order_is_ignored(
 
     // The same goes for the products.
     lookup_keeps_a_reordering(x.right, y.right, a.right, b.right, species)
+
+    // So they add up to the same side too.
     side.order_is_ignored(first.products, second.products, x.right, y.right)
   }
 }
@@ -80,6 +82,7 @@ proof fn lookup_keeps_a_reordering(
   prove a == names_and_amounts(a_named).map(pair => term_for(pair, species))
   prove b == names_and_amounts(b_named).map(pair => term_for(pair, species))
 
+  // Both lists come from their names by one function, so one is still a reordering of the other.
   permutation_map(
     names_and_amounts(a_named),
     names_and_amounts(b_named),
