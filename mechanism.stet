@@ -29,6 +29,9 @@ export fn read(source: [u8]) -> Mechanism fails Unreadable {
     == (syntax.parse(source) returns parsed
       and catalog.are_consistent(catalog.declarations_in(parsed)))
 
+  // The caller gets every mistake that the parser found.
+  claim if syntax.parse(source) fails unreadable { fails unreadable }
+
   claim if succeeds and syntax.parse(source) returns parsed {
     catalog.are_as_declared(result.species, catalog.declarations_in(parsed))
   }
