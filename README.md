@@ -87,23 +87,42 @@ error has the first mistake of each such line.
 The **tidy text** differs only in whitespace, and everything stays on its line.
 
 ## What's proved, and what's tested
-The proofs start once the text has been parsed into terms and formulas, and cover every call that
-returns a mechanism:
+The proofs cover every text, for the calls that return. They stop at how one line is split into
+its names, numbers and formulas, which is only tested, as is whether that line is refused.
+
+**Proved of the text:**
+- No line is skipped. A line counts as blank only if it has nothing but whitespace before its
+  comment. If any lines can't be parsed, the text is refused, and the error names just those lines.
+  Otherwise it's refused only for declaring `M` or `hv`, or giving one name two formulas, and then
+  it always is.
+- Each amount is exactly what its digits say, and is above 0. Each rate parameter's value is the
+  64-bit float that's nearest to its digits.
+
+**Proved of the mechanism that's returned:**
+- It has every reaction that was parsed and no other, in order, with its line, label and rate.
+- No name is listed twice among the species, and each has the formula that it was declared with. An
+  undeclared one has none, apart from `M` and `hv`, which have no atoms.
 - A reaction's ingredients and products are exactly the sums of its terms, and every species on the
   left is an ingredient, even if it's on the right too.
 - The table has one entry for each species, other than a third body or a photon, whose amount a
   reaction changes, and no other entries. Each loss, gain and net change is exact. The reaction's
   other species are its assistants.
-- A reaction is unchecked exactly when one of its species has no formula. Otherwise it's balanced
-  exactly when every element has the same total on both sides. Each atom count that's listed is exact.
-- A reaction is listed as a duplicate exactly when an earlier one has the same ingredients and
-  products, and it points to the first of those. The order of the terms makes no difference.
+- A reaction is unchecked exactly when one of its species has no formula, and then has no atom
+  counts. Otherwise it has one exact count for each of its elements, and it's balanced exactly when
+  every element has the same total on both sides.
+- A reaction is listed as a duplicate, once, exactly when an earlier one has the same ingredients
+  and products, and it points to the first of those. The order of the terms makes no difference.
+- Each unbalanced reaction and each duplicate has a warning of that kind, at its position.
 
-These are only tested: parsing lines, numbers and formulas, looking up names, refusing a bad text,
-that every reaction in the text is returned, that every element gets an atom count, the warnings and
-their positions, the tidy text, and all of the Go code. tests/model.tests compares generated texts
-with a plain model of the rules. Indexes and sizes that aren't proved safe are checked at run time,
-and if such a check failed, `Read` would return an error.
+**Only tested:** splitting a line into its parts, the atoms in a formula, the list of elements, the
+order of the species and of a side, that no unused and undeclared species is listed, the other
+warnings, that no warning is false, all columns and messages, where clashing declarations are
+reported, the tidy text, and all of the Go code. tests/model.tests compares all that's read from
+generated texts with a plain model of the rules, and tests/mistakes.tests puts mistakes in them.
+The numbers that reach Go are compared with Go's own parsers.
+
+**Checked at run time:** the indexes and sizes that aren't proved safe. If such a check failed,
+`Read` would return an error.
 
 mechcheck takes about 0.05 s for 500 reactions of eight terms each, and 2 s and 300 MB for 20,000.
 There's no limit on a text's size, so limit it yourself if it comes from strangers.
