@@ -76,6 +76,11 @@ test "one bad line refuses the whole text" {
   expect mistakes_in("A -> B\nB => C\nC -> D") == ["2:3: expected `+` or `->`"]
 }
 
+test "a reaction that an editor shows below a comment isn't taken for part of it" {
+  expect mistakes_in("A -> B ; k = 1  # JPL\u{2028}B -> C ; k = 2")
+    == ["1:22: a line has to end in LF or CR LF, and not in U+2028"]
+}
+
 fn Mechanism.table_lines(self) -> List<Text> {
   @changes.map(
     change => "{change.reaction} {@species[change.species].name} -{change.loss} +{change.gain} = {change.net}"
