@@ -67,10 +67,18 @@ spec fn lines_of(source: [u8]) -> [[u8]] {
   ended.map(part => if part.last() == '\r' { part[..part.size - 1] } else { part })
 }
 
-// Only a line that has nothing but whitespace before its comment is passed over.
+// Only a line that has nothing but whitespace before its comment is passed over, and no comment
+// hides what an editor shows as the next line.
 spec fn Line.is_reading_of(self, bytes: [u8], number: Int) -> Bool {
   (code, comment) = bytes.cut('#')
-  @comment == comment and @statement.is_reading_of(code, number)
+  @comment == comment
+    and @statement.is_reading_of(code, number)
+    and (if @comment is some(text) { not has_line_break(text) })
+}
+
+// Apart from LF, these are all the characters after which Unicode requires a new line (UAX #14).
+spec fn has_line_break(text: Str) -> Bool {
+  any end in ["\u{b}", "\u{c}", "\r", "\u{85}", "\u{2028}", "\u{2029}"] { text.contains(end) }
 }
 
 spec fn Statement.is_reading_of(self, code: [u8], number: Int) -> Bool {
