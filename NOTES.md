@@ -39,6 +39,9 @@
 - An amount can't have an exponent, so `2E1` is refused, and two of the species E1 is `2 E1`.
 - A rate parameter is refused if it's given twice, or a 64-bit float would make it infinite or 0.
 - Case matters in labels and in the names of rate parameters, so `k` and `K` are different.
-- The text is UTF-8, with LF or CR LF line ends, and a byte order mark is ignored. The tidy text has
-  LF ends and no mark. Lines and columns count from 1, and a column counts bytes after any mark.
+- The text is UTF-8, with LF or CR LF line ends, and a byte order mark at its start is ignored. The
+  tidy text has LF ends and no mark. Lines and columns count from 1, and a column counts bytes after
+  any mark.
+- A comment can't have another kind of line break, such as a form feed or U+2028, since it would
+  hide what an editor shows as the next line.
 - The tidy text lines up the equations and rates of neighboring reactions, apart from very long ones.

@@ -146,14 +146,39 @@ fn parse_line(bytes: [u8], number: Int) -> Line fails ParseError {
     fail ParseError { message: "this isn't UTF-8", offset, line: 1, column: offset + 1 }
   }
 
-  // An editor may show this as a line break, and a comment would then swallow the next line.
-  if text.find('\r') is some(offset) {
-    fail scan.new(text).error_at(offset, "a line has to end in LF or CR LF, and not in CR alone")
-  }
+  if text.find('\r') is some(offset) { fail wrong_line_end(text, offset, "CR alone") }
 
   (code, comment) = text.cut('#')
   var parser = Parser { scanner: scan.new(code), line: number }
-  Line { statement: parser.statement(), comment }
+  statement = parser.statement()
+
+  // An editor may show a new line here, which the comment would swallow.
+  if comment is some(words) and first_break_in(words) is some((offset, line_break)) {
+    fail wrong_line_end(text, code.size + 1 + offset, line_break.spelling)
+  }
+
+  Line { statement, comment }
+}
+
+table LineBreak       | text: Str  | spelling: Str {
+  vertical_tab        | "\u{b}"    | "U+000B"
+  form_feed           | "\u{c}"    | "U+000C"
+  carriage_return     | "\r"       | "CR alone"
+  next_line           | "\u{85}"   | "U+0085"
+  line_separator      | "\u{2028}" | "U+2028"
+  paragraph_separator | "\u{2029}" | "U+2029"
+}
+
+fn first_break_in(text: Str) -> (Size, LineBreak)? {
+  claim (result is not none) == has_line_break(text)
+
+  LineBreak.all
+    .filter_map(one => (try text.bytes.find_bytes(one.text), one))
+    .min_by(found => found.0)
+}
+
+fn wrong_line_end(text: Str, offset: Size, spelling: Str) -> ParseError {
+  scan.new(text).error_at(offset, "a line has to end in LF or CR LF, and not in {spelling}")
 }
 
 // Reads one line, without its comment.
