@@ -72,6 +72,10 @@ test "a species can't have two formulas, and a built-in one can't have any" {
   ]
 }
 
+test "M in a list of species is said to be built in" {
+  expect mistakes_in("species O2, N2, M") == ["1:17: M is built in, and can't be declared"]
+}
+
 test "one bad line refuses the whole text" {
   expect mistakes_in("A -> B\nB => C\nC -> D") == ["2:3: expected `+` or `->`"]
 }
