@@ -59,3 +59,16 @@ test "each declaration that clashes with the first is located" (lines: List<Line
 test "a declaration that clashes is only reported once every line parses" {
   expect mistakes_in("species M = N2\nA -> B +") == [(2, 9, "expected a species")]
 }
+
+test "a name of one or two letters is only advised to get a formula if it can have one" {
+  letters = "ABCDEFGHIJKLMNOPQRSTUVWXYZabcdefghijklmnopqrstuvwxyz".char_list()
+  first = each(letters)
+  for name in letters.map(second => "{first}{second}") + ["{first}"] {
+    [(_, _, message)] = mistakes_in("species {name}") else continue
+    advice = "write `{name} = FORMULA` or `{name} = ?`"
+    for formula in ["C5H8", "?"] {
+      expect (name, message.ends_with(advice))
+        == (name, mistakes_in("species {name} = {formula}").is_empty())
+    }
+  }
+}
