@@ -20,6 +20,8 @@ table kind_of(name: Str) -> SpeciesKind {
   else => :chemical
 }
 
+pub fn is_built_in(name: Str) -> Bool { kind_of(name) != :chemical }
+
 pub spec fn declarations_in(lines: [Line]) -> [Declaration] {
   lines.flat_map(line => if line.statement is :species(declarations) { declarations } else { [] })
 }
@@ -79,7 +81,7 @@ pub fn Catalog.declared_in(lines: [Line], edit warnings: List<Warning>) -> Catal
       declarations[..at].any(done => done.name.text == one.name)
     }
 
-    if kind_of(name) != :chemical {
+    if is_built_in(name) {
       mistakes.push(Mistake { position, message: "{name} is built in, and can't be declared" })
     } else if first_lines.get(name) is some(first) {
       message = "{name} is already declared on line {first}"
@@ -123,7 +125,7 @@ pub fn Catalog.index_of(edit self, name: Word, edit warnings: List<Warning>) -> 
   claim @extends(old self)
 
   if @indexes.get(name.text) is some(index) { return index }
-  if kind_of(name.text) != :chemical { return @add(name.text, Formula()) }
+  if is_built_in(name.text) { return @add(name.text, Formula()) }
 
   // The name isn't tried as a formula, since one such as ISOP would pass for I, S, O and P.
   message = "{name.text} isn't declared, so its reactions are unchecked"

@@ -2,6 +2,7 @@
 
 import decimal
 import scan { ParseError, Scanner }
+import ./catalog
 import ./formula { Formula }
 import ./fraction { Fraction }
 
@@ -15,7 +16,8 @@ pub data Unreadable { mistakes: List<Mistake> }
 
 pub data Word { text: Str, position: Position }
 
-// `written` is what followed the `=`, if there was one. `formula` is none for a `?`.
+// `written` is what followed the `=`, if there was one. `formula` is none for a `?`, and for `M`
+// or `hv` alone.
 pub data Declaration { name: Word, written: Str?, formula: Formula? }
 
 // `written` is the amount as it was spelled, and is empty if it was left out.
@@ -227,6 +229,9 @@ fn Parser.declarations(edit self) -> List<Declaration> {
 fn Parser.declaration(edit self) -> Declaration {
   name = @name()
   if not @scanner.eat_token("=") {
+    // The catalog refuses these with or without a formula, so don't ask for one.
+    if catalog.is_built_in(name.text) { return Declaration { name, written: none, formula: none } }
+
     atoms = formula.parse(name.text) catch bad {
       advice = "write `{name.text} = FORMULA` or `{name.text} = ?`"
       fail @scanner.error_at(name.position.column - 1 + bad.offset, "{bad.message}: {advice}")
