@@ -6,7 +6,7 @@ package mechanism
 import "C"
 
 import (
-	_ "embed"
+	"embed"
 	"encoding/binary"
 	"fmt"
 	"math/big"
@@ -14,10 +14,11 @@ import (
 	"unsafe"
 )
 
-// Go's build cache ignores an archive in LDFLAGS, and would miss a new build of it without this.
+// Go doesn't look in lib without this, so its build cache would miss a new build of the library,
+// and `go mod vendor` would leave the library out. The linker drops the unused copy.
 //
-//go:embed lib/libmechanism.a
-var _ string
+//go:embed lib
+var _ embed.FS
 
 // Read parses and checks the text of a mechanism. If the text has mistakes, the error is an
 // *UnreadableError. The result is ordinary Go data, and any number of goroutines may call at once.
