@@ -87,14 +87,16 @@ error has the first mistake of each such line.
 The **tidy text** differs only in whitespace, and everything stays on its line.
 
 ## What's proved, and what's tested
-The proofs cover every text, for the calls that return. They stop at how one line is split into
-its names, numbers and formulas, which is only tested, as is whether that line is refused.
+The proofs cover every text, for the calls that return. They don't cover the parsing of one line,
+which is only tested: whether it's refused, whether it's a reaction or a `species` line, and that
+all of its names, numbers and formulas are found.
 
 **Proved of the text:**
 - No line is skipped. A line counts as blank only if it has nothing but whitespace before its
   comment. If any lines can't be parsed, the text is refused, and the error names just those lines.
   Otherwise it's refused only for declaring `M` or `hv`, or giving one name two formulas, and then
   it always is.
+- No comment has a line break of any kind in it, so none hides what an editor shows as the next line.
 - Each amount is exactly what its digits say, and is above 0. Each rate parameter's value is the
   64-bit float that's nearest to its digits.
 
@@ -125,4 +127,6 @@ The numbers that reach Go are compared with Go's own parsers.
 `Read` would return an error.
 
 mechcheck takes about 0.05 s for 500 reactions of eight terms each, and 2 s and 300 MB for 20,000.
-There's no limit on a text's size, so limit it yourself if it comes from strangers.
+Very long numbers are much slower: one amount of 100,000 digits takes 5 s, and one of 300,000 takes
+a minute. A reaction with 2,000 different denominators takes 9 s. `Read` has no limits and can't be
+canceled, so if a text comes from strangers, limit its size and the length of its lines.
