@@ -5,7 +5,9 @@
   one, with a reaction on each line. It has no negative yields, ions or rate expressions, and
   refuses them rather than guess. Check it against the lab's real files.
 - **Is a name its own formula?** Only when a `species` line says so. Otherwise ISOP would be read as
-  iodine, sulfur, oxygen and phosphorus.
+  iodine, sulfur, oxygen and phosphorus. It still is in `species ISOP`, with no warning, and
+  `species O1D, O3P` gives one deuterium and the other phosphorus. Should a name alone be refused if
+  it has D, P or a count of 1?
 - **What "only assists" a reaction?** We take it to be the third body `M`, the photon `hv`, and any
   species that comes out in the amount that went in. Since "a species on both sides stays listed as
   an ingredient", an assistant is left out of the table, but not out of the ingredients.
@@ -13,6 +15,12 @@
   though its atoms would cancel. `M` and `hv` don't, since they count as having no atoms.
 - **Are two reactions duplicates if their rates differ?** Yes. Both stay in the table, since a
   mechanism may mean their rates to add up.
+- **Is `A + M -> B` a duplicate of `A + M -> B + M`?** Not now, since their products differ. But
+  they have the same rate law and changes, so a solver would count that reaction twice, unwarned.
+- **May files be joined into one text?** Yes, unless a later one has a byte order mark. That line is
+  refused with "expected a species", though it looks right. The mark could be ignored there too.
+- **Should odd names be refused?** A name only needs as many `(` as `)`, so `A)(B` and `()` pass, and
+  `2(OH)` is two of a species `(OH)`. Each is reported as undeclared.
 
 ## Rules that must always hold
 1. My yields are never rounded: the table has exactly what I wrote, added up for each species.
