@@ -19,8 +19,8 @@
   they have the same rate law and changes, so a solver would count that reaction twice, unwarned.
 - **May files be joined into one text?** Yes, unless a later one has a byte order mark. That line is
   refused with "expected a species", though it looks right. The mark could be ignored there too.
-- **Should odd names be refused?** A name only needs as many `(` as `)`, so `A)(B` and `()` pass, and
-  `2(OH)` is two of a species `(OH)`. Each is reported as undeclared.
+- **Should odd names be refused?** A name only needs as many `(` as `)`, so `A)(B` and `()` pass,
+  and `2(OH)` is two of a species `(OH)`. Each is reported as undeclared.
 
 ## Rules that must always hold
 1. My yields are never rounded: the table has exactly what I wrote, added up for each species.
@@ -48,8 +48,8 @@
 - A rate parameter is refused if it's given twice, or a 64-bit float would make it infinite or 0.
 - Case matters in labels and in the names of rate parameters, so `k` and `K` are different.
 - The text is UTF-8, with LF or CR LF line ends, and a byte order mark at its start is ignored. The
-  tidy text has LF ends and no mark. Lines and columns count from 1, and a column counts bytes after
-  any mark.
+  tidy text has LF ends and no mark. Lines and columns count from 1, and a column counts bytes
+  after any mark.
 - A comment can't have another kind of line break, such as a form feed or U+2028, since it would
   hide what an editor shows as the next line.
 - The tidy text lines up the equations and rates of neighboring reactions, apart from very long ones.

@@ -96,7 +96,7 @@ all of its names, numbers and formulas are found.
   comment. If any lines can't be parsed, the text is refused, and the error names just those lines.
   Otherwise it's refused only for declaring `M` or `hv`, or giving one name two formulas, and then
   it always is.
-- No comment has a line break of any kind in it, so none hides what an editor shows as the next line.
+- No comment has any kind of line break, so none hides what an editor shows as the next line.
 - Each amount is exactly what its digits say, and is above 0. Each rate parameter's value is the
   64-bit float that's nearest to its digits.
 

@@ -148,6 +148,7 @@ fn parse_line(bytes: [u8], number: Int) -> Line fails ParseError {
     fail ParseError { message: "this isn't UTF-8", offset, line: 1, column: offset + 1 }
   }
 
+  // The scanner would take this for a blank, and run two lines together.
   if text.find('\r') is some(offset) { fail wrong_line_end(text, offset, "CR alone") }
 
   (code, comment) = text.cut('#')
