@@ -47,6 +47,41 @@ test "an undeclared name is never taken for a formula, and is reported once" {
   expect found.warning_lines() == ["2:6: ISOP isn't declared, so its reactions are unchecked"]
 }
 
+test "a nickname that stands alone is refused, and I'm asked for its formula" {
+  (name, sign) = each(
+    ("O1D", "deuterium (D)"),
+    ("O3P", "phosphorus (P)"),
+    ("ISOP", "phosphorus (P)"),
+    ("O1S", "a count of 1"),
+    ("HDO", "deuterium (D)"),
+    ("(CH3)1OH", "a count of 1"),
+  )
+
+  why = "this may be a nickname, since as a formula it has {sign}"
+  expect mistakes_in("species O2, {name}")
+    == ["1:13: {why}: write `{name} = FORMULA` or `{name} = ?`"]
+}
+
+test "a nickname has the formula that it's given" {
+  found = read("""
+    species O1D = O, O3P = O, O2, O3
+    O3 + hv -> O1D + O2 ; j = 3e-5
+    O1D + M -> O3P + M ; k = 1
+    """)
+
+  expect found.reactions.map(one => one.balance) == [:balanced, :balanced]
+  expect found.warnings.is_empty()
+}
+
+test "a formula after `=` may have D, P or a count of 1, and a name alone may have Pb or 11" {
+  found = read("species HDO = HDO, PH3 = PH3, X = C1H4, C10H16, C11H24, Pb, HONO")
+  expect found.warnings.is_empty()
+  expect found.species[0].formula == Map.of_pairs([("H", 1), ("D", 1), ("O", 1)])
+  expect found.species[1].formula == Map.of_pairs([("P", 1), ("H", 3)])
+  expect found.species[2].formula == Map.of_pairs([("C", 1), ("H", 4)])
+  expect found.species[4].formula == Map.of_pairs([("C", 11), ("H", 24)])
+}
+
 test "warnings come in the order of the text" {
   found = read("""
     R1: A -> B
