@@ -3,6 +3,7 @@
 import ./src/catalog { Catalog, Species }
 import ./src/changes { Change }
 import ./src/duplicates { Duplicate }
+import ./src/formula
 import ./src/reaction { Reaction }
 import ./src/syntax { Unreadable }
 import ./src/tidy
@@ -34,6 +35,17 @@ export fn read(source: [u8]) -> Mechanism fails Unreadable {
 
   claim if succeeds and syntax.parse(source) returns parsed {
     catalog.are_as_declared(result.species, catalog.declarations_in(parsed))
+  }
+
+  // No species has deuterium or phosphorus unless its formula was written after an `=`.
+  claim if succeeds and syntax.parse(source) returns parsed {
+    every one in result.species {
+      if formula.has_d_or_p(one.formula) {
+        any declared in catalog.declarations_in(parsed) {
+          declared.name.text == one.name and declared.is_written_out()
+        }
+      }
+    }
   }
 
   // Every reaction of the text is returned as it was written, in order, and no other is.
@@ -77,6 +89,7 @@ export fn read(source: [u8]) -> Mechanism fails Unreadable {
   }
 
   lines = syntax.parse(source)
+  prove every declared in catalog.declarations_in(lines) { declared.guesses_no_d_or_p() }
 
   var warnings = List<Warning>()
   var known = Catalog.declared_in(lines, edit warnings)

@@ -25,6 +25,10 @@ const symbols: Set<Text> = Set.of(
 const digits = ascii_set("0123456789")
 const lowercase = ascii_set_where(c => c is 'a'..='z')
 
+pub spec fn has_d_or_p(formula: Formula?) -> Bool {
+  formula is some(atoms) and (atoms.has("D") or atoms.has("P"))
+}
+
 // A group whose `(` has been read, with the atoms that came before it.
 type OpenGroup { offset: Size, before: Formula }
 

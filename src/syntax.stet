@@ -56,6 +56,16 @@ pub spec fn Statement.has_its_numbers(self) -> Bool {
     and equation.rate.all(parameter => parameter.has_its_value())
 }
 
+// The formula is the reading of what followed the `=`.
+pub spec fn Declaration.is_written_out(self) -> Bool {
+  @written is some(text) and formula.parse(text) returns atoms and @formula == atoms
+}
+
+// Only a formula that's written out has deuterium or phosphorus.
+pub spec fn Declaration.guesses_no_d_or_p(self) -> Bool {
+  if formula.has_d_or_p(@formula) { @is_written_out() }
+}
+
 const amount_bytes = ascii_set("0123456789./")
 const word_bytes = ascii_set_where(c => c.is_letter() or c.is_digit() or c == '_')
 const label_bytes = ascii_set_where(c => word_bytes.has(c) or c == '.')
@@ -87,6 +97,7 @@ spec fn Statement.is_reading_of(self, code: [u8], number: Int) -> Bool {
   (self is :blank) == code.all(byte => byte.is_space())
     and (if self is :reaction(equation) { equation.position.line == number })
     and @has_its_numbers()
+    and (if self is :species(declarations) { declarations.all(one => one.guesses_no_d_or_p()) })
 }
 
 spec fn is_readable(bytes: [u8], number: Int) -> Bool { parse_line(bytes, number) succeeds }
@@ -221,6 +232,8 @@ fn Parser.label(edit self) -> Str? {
 }
 
 fn Parser.declarations(edit self) -> List<Declaration> {
+  claim if succeeds { result.all(one => one.guesses_no_d_or_p()) }
+
   var declarations: List<Declaration> = [@declaration()]
   while @scanner.eat_token(",") { declarations.push(@declaration()) }
   if not @is_at_end() { fail @scanner.error("expected `,` or the end of the line") }
@@ -228,6 +241,8 @@ fn Parser.declarations(edit self) -> List<Declaration> {
 }
 
 fn Parser.declaration(edit self) -> Declaration {
+  claim if succeeds { result.guesses_no_d_or_p() }
+
   name = @name()
   if not @scanner.eat_token("=") {
     // The catalog refuses these with or without a formula, so don't ask for one.

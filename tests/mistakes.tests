@@ -72,3 +72,58 @@ test "a name of one or two letters is only advised to get a formula if it can ha
     }
   }
 }
+
+// The parts of a formula. Those that mark a nickname stand beside others that look like them.
+table Symbol | spelling: Str | marks_nickname: Bool {
+  carbon     | "C"           | false
+  deuterium  | "D"           | true
+  dysprosium | "Dy"          | false
+  phosphorus | "P"           | true
+  palladium  | "Pd"          | false
+  neptunium  | "Np"          | false
+}
+
+table Count | spelling: Str | marks_nickname: Bool {
+  implied   | ""            | false
+  one       | "1"           | true
+  two       | "2"           | false
+  ten       | "10"          | false
+  eleven    | "11"          | false
+  two_one   | "21"          | false
+}
+
+test "a formula can be a name alone exactly when it has no D, no P and no count of 1" {
+  first = each(Symbol.all)
+  second = each(Symbol.all)
+  for inner in Count.all {
+    for outer in Count.all {
+      is_nickname = first.marks_nickname
+        or second.marks_nickname
+        or inner.marks_nickname
+        or outer.marks_nickname
+      start = "{first.spelling}{inner.spelling}"
+      for name in [
+        "{start}{second.spelling}{outer.spelling}",
+        "({start}){outer.spelling}{second.spelling}",
+        "{second.spelling}(({start})H){outer.spelling}",
+      ] {
+        expect_declared(name, is_nickname)
+      }
+    }
+  }
+}
+
+fn expect_declared(name: Str, is_nickname: Bool) {
+  written_out = mechanism.read("species {name} = {name}")
+  if not is_nickname {
+    expect mechanism.read("species {name}").species == written_out.species
+    return
+  }
+
+  advice = "write `{name} = FORMULA` or `{name} = ?`"
+  mistakes = mistakes_in("species {name}")
+  expect (
+    name,
+    mistakes.map(((line, column, message)) => (line, column, message.ends_with(advice))),
+  ) == (name, [(1, 9, true)])
+}
