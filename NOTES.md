@@ -4,10 +4,6 @@
 - **What does the lab's text look like?** SPEC.md gives no syntax and no sample. README.md defines
   one, with a reaction on each line. It has no negative yields, ions or rate expressions, and
   refuses them rather than guess. Check it against the lab's real files.
-- **Is a name its own formula?** Only when a `species` line says so. Otherwise ISOP would be read as
-  iodine, sulfur, oxygen and phosphorus. It still is in `species ISOP`, with no warning, and
-  `species O1D, O3P` gives one deuterium and the other phosphorus. Should a name alone be refused if
-  it has D, P or a count of 1?
 - **What "only assists" a reaction?** We take it to be the third body `M`, the photon `hv`, and any
   species that comes out in the amount that went in. Since "a species on both sides stays listed as
   an ingredient", an assistant is left out of the table, but not out of the ingredients.
@@ -32,10 +28,14 @@
 5. A species on both sides stays listed as an ingredient.
 6. No line of mine is skipped: it's read, or I'm told where it's wrong and get no table.
 7. The tidy text means what mine did, and keeps my comments.
+8. No species has deuterium or phosphorus unless I wrote its formula after an `=`.
 
 ## Other rules
 - Species are numbered with the declared ones first, in their order, and then the others as they're
   first used. Ingredients and products keep the order in which they were first written.
+- A name is its own formula only when it's declared, so an undeclared `O3` has none.
+- A name that may be a nickname is refused at its first character, for the first of D, P and a count
+  of 1 that it has. One that isn't a formula at all, such as `PAN`, is refused for that instead.
 - An undeclared species gets one warning, at its first use. One that's declared with `?` gets none.
 - Declaring a species again with a different formula is a mistake, and so is declaring `M` or `hv`.
   These are only reported once every line parses.

@@ -66,6 +66,10 @@ R5: ISOP + OH -> 2/3 RO2 + 0.35 HO2 ; A = 2.7e-11, E = -390
 ```
 - **A `species` line** gives formulas, and may be anywhere. A name alone is its own formula, and `?`
   leaves the formula unspecified. A formula has elements, whole counts and groups, as in `(CH3)2S`.
+- **A nickname** needs an `=`. A name alone is refused if, read as a formula, it has the element D,
+  the element P, or a written count that is exactly 1, as `O1D`, `ISOP` and `O1S` do. A formula after
+  `=` may have all three, so heavy water is `D2O = D2O`. The rule doesn't catch every nickname:
+  `BC` and `CFC11` still pass as formulas, and get the wrong atoms unless you give them theirs.
 - **A reaction** takes one line. Its label and its rate are optional, and one side may be empty.
 - **A name** begins with a letter or `(`, and has ASCII letters, digits, `_` and parentheses. Case
   matters. A label has letters, digits, `_` and `.`.
@@ -104,6 +108,7 @@ all of its names, numbers and formulas are found.
 - It has every reaction that was parsed and no other, in order, with its line, label and rate.
 - No name is listed twice among the species, and each has the formula that it was declared with. An
   undeclared one has none, apart from `M` and `hv`, which have no atoms.
+- No species has deuterium or phosphorus unless its formula was written after an `=`.
 - A reaction's ingredients and products are exactly the sums of its terms, and every species on the
   left is an ingredient, even if it's on the right too.
 - The table has one entry for each species, other than a third body or a photon, whose amount a
@@ -116,7 +121,8 @@ all of its names, numbers and formulas are found.
   and products, and it points to the first of those. The order of the terms makes no difference.
 - Each unbalanced reaction and each duplicate has a warning of that kind, at its position.
 
-**Only tested:** splitting a line into its parts, the atoms in a formula, the list of elements, the
+**Only tested:** splitting a line into its parts, the atoms in a formula, the list of elements, that
+a name alone is refused for a count of 1 and that other names aren't, the
 order of the species and of a side, that no unused and undeclared species is listed, the other
 warnings, that no warning is false, all columns and messages, where clashing declarations are
 reported, the tidy text, and all of the Go code. tests/model.tests compares all that's read from

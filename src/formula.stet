@@ -23,6 +23,7 @@ const symbols: Set<Text> = Set.of(
 )
 
 const digits = ascii_set("0123456789")
+const non_digits = ascii_set_where(c => not c.is_digit())
 const lowercase = ascii_set_where(c => c is 'a'..='z')
 
 pub spec fn has_d_or_p(formula: Formula?) -> Bool {
@@ -63,6 +64,20 @@ pub fn parse(text: Str) -> Formula fails BadFormula {
 
   if atoms.is_empty() { fail BadFormula { offset: 0, message: "expected a formula" } }
   atoms
+}
+
+// Reads a species' name as its own formula. A nickname such as O1D or ISOP would pass for one, and
+// have its reactions judged on atoms that nobody gave it, so a name with a sign of that is refused.
+pub fn parse_name(name: Str) -> Formula fails BadFormula {
+  atoms = parse(name)
+  if atoms.has("D") { fail may_be_nickname("deuterium (D)") }
+  if atoms.has("P") { fail may_be_nickname("phosphorus (P)") }
+  if name.split_in(non_digits).has("1") { fail may_be_nickname("a count of 1") }
+  atoms
+}
+
+fn may_be_nickname(sign: Str) -> BadFormula {
+  BadFormula { offset: 0, message: "this may be a nickname, since as a formula it has {sign}" }
 }
 
 fn parse_element(edit scanner: scan.Scanner) -> Text {

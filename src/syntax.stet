@@ -248,7 +248,7 @@ fn Parser.declaration(edit self) -> Declaration {
     // The catalog refuses these with or without a formula, so don't ask for one.
     if catalog.is_built_in(name.text) { return Declaration { name, written: none, formula: none } }
 
-    atoms = formula.parse(name.text) catch bad {
+    atoms = formula.parse_name(name.text) catch bad {
       advice = "write `{name.text} = FORMULA` or `{name.text} = ?`"
       fail @scanner.error_at(name.position.column - 1 + bad.offset, "{bad.message}: {advice}")
     }

@@ -75,7 +75,7 @@ pub fn Equation.parameters(self) -> List<(Text, Number)> {
   parameters
 }
 
-// With `is_bare`, a name that's its own formula is written alone.
+// With `is_bare`, a name that can be its own formula is written alone.
 pub data Declaration { substance: Substance, is_bare: Bool } where not substance.is_built_in()
 pub type Declarations = List<Declaration> where it.size > 0
 
@@ -97,7 +97,10 @@ fn Term.tokens(self) -> List<Token> {
 }
 
 fn Declaration.tokens(self) -> List<Token> {
-  if @is_bare and @substance is not :excited | :sulfide | :lumped { return [name_of(@substance)] }
+  if @is_bare and @substance is not :excited | :heavy_water | :sulfide | :lumped {
+    return [name_of(@substance)]
+  }
+
   [name_of(@substance), Token { text: "=" }, Token { text: @substance.formula }]
 }
 
