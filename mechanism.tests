@@ -224,3 +224,29 @@ test "every repeat points to the first" {
     Duplicate { reaction: 4, original: 1 },
   ]
 }
+
+test "a reaction is a duplicate whether or not its third body is written on the right" {
+  found = read("""
+    species O, O2, O3
+    O + O2 + M -> O3 ; k = 1
+    M + O2 + O -> M + O3 ; k = 2
+    O + O2 -> O3 ; k = 3
+    """)
+
+  expect found.warning_lines() == ["3:1: this is a duplicate of the reaction on line 2"]
+  expect found.spell(found.reactions[1].products) == "1 M + 1 O3"
+  expect found.changes.map(change => change.reaction) == [0, 0, 0, 1, 1, 1, 2, 2, 2]
+}
+
+test "M and hv on the right make no difference, in any amount" {
+  expect read("A + hv -> B + hv\nA -> B\nA + hv -> B\nA -> B + 2 M\nA -> hv + B").duplicates == [
+    Duplicate { reaction: 2, original: 0 },
+    Duplicate { reaction: 3, original: 1 },
+    Duplicate { reaction: 4, original: 1 },
+  ]
+}
+
+test "another assistant on the right makes a difference, and so does M on the left" {
+  found = read("A + N2 -> B\nA + N2 -> B + N2\nA + M -> B + M\nA + 2 M -> B + M")
+  expect found.duplicates.is_empty()
+}
