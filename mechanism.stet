@@ -69,7 +69,7 @@ export fn read(source: [u8]) -> Mechanism fails Unreadable {
   }
 
   claim if succeeds {
-    duplicates.are_the_duplicates(result.duplicates, result.reactions)
+    duplicates.are_the_duplicates(result.duplicates, result.reactions, result.species)
   }
 
   // A reaction that's written again in another order never goes unreported.
@@ -95,7 +95,7 @@ export fn read(source: [u8]) -> Mechanism fails Unreadable {
   var known = Catalog.declared_in(lines, edit warnings)
   written = reaction.written_in(lines, edit known, edit warnings)
   reactions = written.map(one => Reaction.of(one, known.species))
-  repeats = duplicates.find(reactions)
+  repeats = duplicates.find(reactions, known.species)
   proof duplicates.reorderings_are_found(
     repeats,
     reactions,

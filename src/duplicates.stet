@@ -9,32 +9,43 @@ import ./side { Term }
 import ./syntax { Equation }
 import ./warning { Warning }
 
-// `original` is the first reaction with the same ingredients and products.
+// `original` is the first reaction with the same ingredients, and products apart from M and hv.
 pub data Duplicate { reaction: Size, original: Size }
 
-// Sides are `==` whatever their order. Labels and rates play no part.
-pub spec fn are_same(a: Reaction, b: Reaction) -> Bool {
-  a.ingredients == b.ingredients and a.products == b.products
+// Sides are `==` whatever their order. Labels, rates, and M and hv on the right play no part.
+pub spec fn are_same(a: Reaction, b: Reaction, species: [Species]) -> Bool {
+  a.ingredients == b.ingredients and every index: Size {
+    a.products.get(index) == b.products.get(index)
+      or species.get(index)?.kind is some(:third_body | :photon)
+  }
 }
 
-spec fn Duplicate.is_right(self, reactions: [Reaction]) -> Bool {
+spec fn Duplicate.is_right(self, reactions: [Reaction], species: [Species]) -> Bool {
   @original < @reaction < reactions.size
-    and are_same(reactions[@original], reactions[@reaction])
-    and every earlier in 0..@original { not are_same(reactions[earlier], reactions[@reaction]) }
+    and are_same(reactions[@original], reactions[@reaction], species)
+    and every earlier in 0..@original {
+      not are_same(reactions[earlier], reactions[@reaction], species)
+    }
 }
 
-spec fn has_every_repeat(found: [Duplicate], reactions: [Reaction]) -> Bool {
+spec fn has_every_repeat(found: [Duplicate], reactions: [Reaction], species: [Species]) -> Bool {
   every later in 0..reactions.size {
     every earlier in 0..later {
-      if are_same(reactions[earlier], reactions[later]) { found.any(one => one.reaction == later) }
+      if are_same(reactions[earlier], reactions[later], species) {
+        found.any(one => one.reaction == later)
+      }
     }
   }
 }
 
 // Each repeat is listed once, in order, and nothing else is.
-pub spec fn are_the_duplicates(found: [Duplicate], reactions: [Reaction]) -> Bool {
-  every one in found { one.is_right(reactions) }
-    and has_every_repeat(found, reactions)
+pub spec fn are_the_duplicates(
+  found: [Duplicate],
+  reactions: [Reaction],
+  species: [Species],
+) -> Bool {
+  every one in found { one.is_right(reactions, species) }
+    and has_every_repeat(found, reactions, species)
     and found.strictly_sorted((a, b) => a.reaction < b.reaction)
 }
 
@@ -57,12 +68,14 @@ pub spec fn has_every_reordering(found: [Duplicate], equations: [Equation]) -> B
   }
 }
 
-pub fn find(reactions: [Reaction]) -> List<Duplicate> {
-  claim are_the_duplicates(result, reactions)
+pub fn find(reactions: [Reaction], species: [Species]) -> List<Duplicate> {
+  claim are_the_duplicates(result, reactions, species)
 
   keys = reactions.map(one => (side.sorted_terms(one.ingredients), side.sorted_terms(one.products)))
   prove every i in 0..keys.size {
-    every j in 0..keys.size { (keys[i] == keys[j]) == are_same(reactions[i], reactions[j]) }
+    every j in 0..keys.size {
+      (keys[i] == keys[j]) == are_same(reactions[i], reactions[j], species)
+    }
   } by {
     side.sorted_terms_identify(
       reactions[i].ingredients,

@@ -76,7 +76,16 @@ fn Model.balance(self, equation: Equation) -> Text {
 }
 
 fn Model.original_of(self, at: Size) -> Size? {
-  @entries[..at].find_where(earlier => earlier.totals == @entries[at].totals)
+  @entries[..at].find_where(earlier => @are_alike(earlier, @entries[at]))
+}
+
+fn Model.are_alike(self, a: Entry, b: Entry) -> Bool {
+  for index, substance in @species {
+    if a.totals[index].0 != b.totals[index].0 { return false }
+    if a.totals[index].1 != b.totals[index].1 and not substance.is_built_in() { return false }
+  }
+
+  true
 }
 
 // Each warning's line, column, kind and message.
@@ -146,6 +155,8 @@ fn expect_agreement(lines: [Line]) {
     expect_row(found, model, at)
   }
 
+  expect_nothing_counted_twice(found)
+
   warnings = found.warnings.map(
     one => (one.position.line, one.position.column, "{one.kind.name}", one.message)
   )
@@ -212,6 +223,20 @@ fn expect_row(found: Mechanism, model: Model, at: Size) {
     == row
 }
 
+// A solver sees only a reaction's ingredients and its net changes. Whatever the rule for duplicates
+// is, the chemist has to be warned of just the reactions that look to it like an earlier one.
+fn expect_nothing_counted_twice(found: Mechanism) {
+  var seen = List<(Side, List<(Size, Text)>)>(), repeats = List<Int>()
+  for at, reaction in found.reactions {
+    row = found.changes.filter(one => one.reaction == at).map(one => (one.species, "{one.net}"))
+    if seen.has((reaction.ingredients, row)) { repeats.push(reaction.position.line) }
+    seen.push((reaction.ingredients, row))
+  }
+
+  expect found.warnings.filter(one => one.kind == :duplicate).map(one => one.position.line)
+    == repeats
+}
+
 fn single_spaced(text: Str) -> Text { text.words().list().join(" ") }
 
 fn evenly_spaced(line: Line) -> Text {
@@ -250,15 +275,18 @@ fn usual_declarations() -> Line {
   line_of(:species(substances.map(substance => Declaration { substance, is_bare: true })))
 }
 
-test "the reader agrees with the model" (drafted: List<Line>, is_declared: Bool) {
+test "the reader agrees with the model" (drafted: List<Line>, extra: Term, is_declared: Bool) {
   // Generated reactions are seldom alike, balanced or even checked, so some that are get added.
   var lines = copy drafted
   for line in drafted {
     :reaction(one) = line.statement else continue
     reordered = Equation { ..one, left: one.left.reversed(), right: one.right.reversed() }
     even = Equation { ..one, label: none, left: one.left + one.right, right: one.right + one.left }
-    lines.push(Line { ..line, statement: :reaction(reordered) })
-    lines.push(Line { ..line, statement: :reaction(even) })
+    more_used = Equation { ..one, left: one.left + [extra] }
+    more_made = Equation { ..one, right: [extra] + one.right }
+    for equation in [reordered, even, more_used, more_made] {
+      lines.push(Line { ..line, statement: :reaction(equation) })
+    }
   }
 
   if is_declared { lines.push(usual_declarations()) }

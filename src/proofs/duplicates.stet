@@ -8,7 +8,7 @@ pub proof fn reorderings_are_found(
   equations: [Equation],
   species: [Species],
 ) {
-  require are_the_duplicates(found, reactions)
+  require are_the_duplicates(found, reactions, species)
   require reaction.are_readings_of(reactions, equations, species)
   require catalog.has_distinct_names(species)
   claim has_every_reordering(found, equations)
@@ -16,7 +16,7 @@ pub proof fn reorderings_are_found(
   prove every later in 0..equations.size {
     every earlier in 0..later {
       if differ_only_in_order(equations[earlier], equations[later]) {
-        are_same(reactions[earlier], reactions[later])
+        are_same(reactions[earlier], reactions[later], species)
       }
     }
   } by {
@@ -39,7 +39,7 @@ proof fn term_order_is_ignored(
 ) {
   require first.is_reading_of(a, species), second.is_reading_of(b, species)
   require differ_only_in_order(a, b), catalog.has_distinct_names(species)
-  claim are_same(first, second)
+  claim are_same(first, second, species)
 
   prove every x: Written {
     every y: Written {
@@ -47,7 +47,7 @@ proof fn term_order_is_ignored(
           and first.is_made_from(x)
           and y.stands_for(b, species)
           and second.is_made_from(y) {
-        are_same(first, second)
+        are_same(first, second, species)
       }
     }
   } by {
