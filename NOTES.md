@@ -11,8 +11,6 @@
   though its atoms would cancel. `M` and `hv` don't, since they count as having no atoms.
 - **Are two reactions duplicates if their rates differ?** Yes. Both stay in the table, since a
   mechanism may mean their rates to add up.
-- **Is `A + M -> B` a duplicate of `A + M -> B + M`?** Not now, since their products differ. But
-  they have the same rate law and changes, so a solver would count that reaction twice, unwarned.
 - **May files be joined into one text?** Yes, unless a later one has a byte order mark. That line is
   refused with "expected a species", though it looks right. The mark could be ignored there too.
 - **Should odd names be refused?** A name only needs as many `(` as `)`, so `A)(B` and `()` pass,
@@ -23,8 +21,8 @@
 2. A reaction is called balanced only if every element has exactly the same count on both sides,
    and unbalanced only if one doesn't.
 3. A reaction with an unspecified formula is marked unchecked, and no other reaction is.
-4. Reactions that differ only in term order are reported as duplicates, and reactions with different
-   ingredients or products never are.
+4. A reaction is reported as a duplicate exactly when an earlier one has the same ingredients, and
+   the same products apart from `M` and `hv`. The order of the terms makes no difference.
 5. A species on both sides stays listed as an ingredient.
 6. No line of mine is skipped: it's read, or I'm told where it's wrong and get no table.
 7. The tidy text means what mine did, and keeps my comments.
@@ -39,7 +37,6 @@
 - An undeclared species gets one warning, at its first use. One that's declared with `?` gets none.
 - Declaring a species again with a different formula is a mistake, and so is declaring `M` or `hv`.
   These are only reported once every line parses.
-- `M` and `hv` count when reactions are compared, so `A + M -> B + M` isn't a duplicate of `A -> B`.
 - An emission or a deposition, with one empty side, is unbalanced like any other such reaction.
 - An unchecked reaction has no atom counts.
 - `D` is deuterium, and is counted apart from `H`.

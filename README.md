@@ -81,7 +81,8 @@ An **assistant** is `M`, `hv`, or a species that comes out in the amount that we
 entry in the table, but all that's on the left stays listed as an ingredient.
 
 A **duplicate** has the same total amount of each species on each side as an earlier reaction,
-whatever its label and rate. So `OH + OH` matches `2 OH`, and `0.5` matches `1/2`. It stays in the
+whatever its label and rate, and apart from `M` and `hv` on the right. So `OH + OH` matches `2 OH`,
+`0.5` matches `1/2`, and `A + M -> B` matches `A + M -> B + M`, though not `A -> B`. It stays in the
 table.
 
 There are **warnings** for unbalanced atoms, a duplicate, a missing rate, a label that's used twice,
@@ -117,8 +118,9 @@ all of its names, numbers and formulas are found.
 - A reaction is unchecked exactly when one of its species has no formula, and then has no atom
   counts. Otherwise it has one exact count for each of its elements, and it's balanced exactly when
   every element has the same total on both sides.
-- A reaction is listed as a duplicate, once, exactly when an earlier one has the same ingredients
-  and products, and it points to the first of those. The order of the terms makes no difference.
+- A reaction is listed as a duplicate, once, exactly when an earlier one has the same ingredients,
+  and the same products apart from `M` and `hv`. It points to the first of those. The order of the
+  terms makes no difference.
 - Each unbalanced reaction and each duplicate has a warning of that kind, at its position.
 
 **Only tested:** splitting a line into its parts, the atoms in a formula, the list of elements, that

@@ -5,7 +5,7 @@ part proofs/duplicates
 import ./catalog { Species }
 import ./fraction { Fraction }
 import ./reaction { Reaction, Written }
-import ./side { Term }
+import ./side { Side, Term }
 import ./syntax { Equation }
 import ./warning { Warning }
 
@@ -71,7 +71,12 @@ pub spec fn has_every_reordering(found: [Duplicate], equations: [Equation]) -> B
 pub fn find(reactions: [Reaction], species: [Species]) -> List<Duplicate> {
   claim are_the_duplicates(result, reactions, species)
 
-  keys = reactions.map(one => (side.sorted_terms(one.ingredients), side.sorted_terms(one.products)))
+  keys = reactions.map(
+    one => (
+      side.sorted_terms(one.ingredients),
+      side.sorted_terms(chemicals_in(one.products, species)),
+    )
+  )
   prove every i in 0..keys.size {
     every j in 0..keys.size {
       (keys[i] == keys[j]) == are_same(reactions[i], reactions[j], species)
@@ -85,10 +90,29 @@ pub fn find(reactions: [Reaction], species: [Species]) -> List<Duplicate> {
     )
 
     // The same goes for the products.
-    side.sorted_terms_identify(reactions[i].products, reactions[j].products, keys[i].1, keys[j].1)
+    side.sorted_terms_identify(
+      chemicals_in(reactions[i].products, species),
+      chemicals_in(reactions[j].products, species),
+      keys[i].1,
+      keys[j].1,
+    )
   }
 
   repeats_in(keys)
+}
+
+// M and hv are never gained, so a solver does the same whether or not they're written as products.
+fn chemicals_in(products: Side, species: [Species]) -> Side {
+  claim every index: Size {
+    result.get(index)
+      == if species.get(index)?.kind is some(:third_body | :photon) {
+        none
+      } else {
+        products.get(index)
+      }
+  }
+
+  products.filter((index, _) => species[index].kind == :chemical)
 }
 
 pub fn Duplicate.warning(self, reactions: [Reaction]) -> Warning {

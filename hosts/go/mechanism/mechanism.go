@@ -81,7 +81,8 @@ type Change struct {
 	Loss, Gain, Net   *big.Rat
 }
 
-// A Duplicate has the same ingredients and products as Original, which is the first to have them.
+// A Duplicate has the same ingredients as Original, and the same products apart from M and hv.
+// Original is the first to have them.
 type Duplicate struct{ Reaction, Original int }
 
 type WarningKind string
