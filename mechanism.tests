@@ -250,3 +250,21 @@ test "another assistant on the right makes a difference, and so does M on the le
   found = read("A + N2 -> B\nA + N2 -> B + N2\nA + M -> B + M\nA + 2 M -> B + M")
   expect found.duplicates.is_empty()
 }
+
+const mark = "\u{feff}"
+
+test "files that were saved with byte order marks can be joined" {
+  source = "{mark}species O, O2\n{mark}# The second file.\n{mark}\n{mark}O + X -> O2 ; k = 1"
+  found = read(source)
+  expect found.reactions.map(one => (one.position.line, one.position.column)) == [(4, 1)]
+  expect found.warning_lines() == ["4:5: X isn't declared, so its reactions are unchecked"]
+  expect found == read(source.replace(mark, ""))
+}
+
+test "a byte order mark that doesn't start its line is refused, or kept in a comment" {
+  expect mistakes_in("species O, O2\nO + {mark}O -> O2 ; k = 1") == ["2:5: expected a species"]
+  expect mistakes_in("A -> B\n {mark}B -> C") == ["2:2: expected a species"]
+  expect mistakes_in("{mark}{mark}A -> B\n{mark}{mark}B -> C")
+    == ["1:1: expected a species", "2:1: expected a species"]
+  expect read("\n#{mark}a").tidy == "\n#{mark}a\n"
+}
