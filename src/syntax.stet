@@ -72,9 +72,10 @@ const label_bytes = ascii_set_where(c => word_bytes.has(c) or c == '.')
 const name_bytes = ascii_set_where(c => word_bytes.has(c) or c is '(' | ')')
 const value_bytes = ascii_set_where(c => word_bytes.has(c) or c is '.' | '+' | '-')
 
-// A line ends at LF or CR LF, and the last needn't have an end. A byte order mark is part of none.
+// A line ends at LF or CR LF, and the last needn't have an end. One byte order mark at its start
+// isn't part of it.
 spec fn lines_of(source: [u8]) -> [[u8]] {
-  parts = (source.strip_prefix([0xef, 0xbb, 0xbf]) else source).parts('\n')
+  parts = source.parts('\n').map(part => part.strip_prefix([0xef, 0xbb, 0xbf]) else part)
   ended = if parts[parts.size - 1].is_empty() { parts[..parts.size - 1] } else { parts }
   ended.map(part => if part.last() == '\r' { part[..part.size - 1] } else { part })
 }

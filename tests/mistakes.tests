@@ -22,9 +22,10 @@ fn mistakes_in(source: Str) -> List<(Int, Int, Text)> {
   []
 }
 
-test "each bad line is located among good ones" (drafted: List<(Line, Slip?)>, has_mark: Bool) {
-  var source = if has_mark { "\u{feff}" } else { "" }, expected = List<(Int, Int, Text)>()
-  for at, (line, slip) in drafted {
+test "each bad line is located among good ones" (drafted: List<(Line, Slip?, Bool)>) {
+  var source = "", expected = List<(Int, Int, Text)>()
+  for at, (line, slip, has_mark) in drafted {
+    if has_mark { source.add("\u{feff}") }
     if slip is some(one)
         and line.statement is :reaction(equation)
         and not equation.right.is_empty() {

@@ -306,6 +306,15 @@ test "the reader agrees with the model on every reaction of one species to one" 
   expect_agreement(equations.map(one => line_of(:reaction(one))) + [usual_declarations()])
 }
 
+// Any line may be the first of a file. The last file may be empty, or have no line end.
+test "joined files are read as if none had a byte order mark" (drafted: List<(Line, Bool)>) {
+  last_file = each("", "# The end.", "NO -> O2")
+  plain = drafts.text_of(drafted.map(((line, _)) => line))
+  marked =
+    drafted.map(((line, has_mark)) => "{if has_mark { "\u{feff}" } else { "" }}{line.text()}")
+  expect mechanism.read("{marked.join("")}\u{feff}{last_file}") == mechanism.read(plain + last_file)
+}
+
 const pieces: List<Text> = [
   "", " ", "\n", "#", "species ", ",", "=", "?", ":", "2", ".", "/", "E", "e1", "O", "(", ")", "+",
   "-", "->", ";", "k=1",
