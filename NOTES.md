@@ -11,8 +11,9 @@
   though its atoms would cancel. `M` and `hv` don't, since they count as having no atoms.
 - **Are two reactions duplicates if their rates differ?** Yes. Both stay in the table, since a
   mechanism may mean their rates to add up.
-- **May files be joined into one text?** Yes, unless a later one has a byte order mark. That line is
-  refused with "expected a species", though it looks right. The mark could be ignored there too.
+- **Should several byte order marks at the start of a line be ignored?** Only one is. So if a joined
+  file has nothing but a mark, and the next has a mark too, that line is refused with "expected a
+  species", though it looks right. A job runner avoids this by ending every file with a line end.
 - **Should odd names be refused?** A name only needs as many `(` as `)`, so `A)(B` and `()` pass,
   and `2(OH)` is two of a species `(OH)`. Each is reported as undeclared.
 
@@ -27,6 +28,8 @@
 6. No line of mine is skipped: it's read, or I'm told where it's wrong and get no table.
 7. The tidy text means what mine did, and keeps my comments.
 8. No species has deuterium or phosphorus unless I wrote its formula after an `=`.
+9. A file that's read on its own isn't refused for its byte order mark when it follows another file's
+   last line end.
 
 ## Other rules
 - Species are numbered with the declared ones first, in their order, and then the others as they're
@@ -44,9 +47,9 @@
 - An amount can't have an exponent, so `2E1` is refused, and two of the species E1 is `2 E1`.
 - A rate parameter is refused if it's given twice, or a 64-bit float would make it infinite or 0.
 - Case matters in labels and in the names of rate parameters, so `k` and `K` are different.
-- The text is UTF-8, with LF or CR LF line ends, and a byte order mark at its start is ignored. The
-  tidy text has LF ends and no mark. Lines and columns count from 1, and a column counts bytes
-  after any mark.
+- The text is UTF-8, with LF or CR LF line ends, and the tidy text has LF ends. Lines and columns
+  count from 1, and a column counts bytes.
+- A byte order mark that doesn't start its line is kept in a comment, and is a mistake elsewhere.
 - A comment can't have another kind of line break, such as a form feed or U+2028, since it would
   hide what an editor shows as the next line.
 - The tidy text lines up the equations and rates of neighboring reactions, apart from very long ones.

@@ -76,6 +76,8 @@ R5: ISOP + OH -> 2/3 RO2 + 0.35 HO2 ; A = 2.7e-11, E = -390
 - **An amount** is above 0, and is written as in `2`, `0.35` or `1/3`, with any number of digits.
 - **A rate** is a list of named numbers. What they mean is up to the solver.
 - **`M` and `hv`** are built in, as the third body and the photon. They count as having no atoms.
+- **One byte order mark** at the start of any line is ignored, and columns count after it. So files
+  can be joined into one text, if each ends with a line end.
 
 An **assistant** is `M`, `hv`, or a species that comes out in the amount that went in. It has no
 entry in the table, but all that's on the left stays listed as an ingredient.
@@ -89,7 +91,8 @@ There are **warnings** for unbalanced atoms, a duplicate, a missing rate, a labe
 and a species that's declared twice or never. If any line can't be read, there's no table, and the
 error has the first mistake of each such line.
 
-The **tidy text** differs only in whitespace, and everything stays on its line.
+The **tidy text** differs only in whitespace and in leaving out those marks, and everything stays on
+its line.
 
 ## What's proved, and what's tested
 The proofs cover every text, for the calls that return. They don't cover the parsing of one line,
@@ -101,6 +104,7 @@ all of its names, numbers and formulas are found.
   comment. If any lines can't be parsed, the text is refused, and the error names just those lines.
   Otherwise it's refused only for declaring `M` or `hv`, or giving one name two formulas, and then
   it always is.
+- One byte order mark at the start of a line is left out before that line is parsed.
 - No comment has any kind of line break, so none hides what an editor shows as the next line.
 - Each amount is exactly what its digits say, and is above 0. Each rate parameter's value is the
   64-bit float that's nearest to its digits.

@@ -145,8 +145,9 @@ pub fn parse(source: [u8]) -> List<Line> fails Unreadable {
 fn split_lines(source: [u8]) -> List<[u8]> {
   claim result == lines_of(source)
 
+  // Any line may have been the first of a file, before several were joined.
   byte_order_mark = "\u{feff}"
-  var lines = (source.strip_prefix(byte_order_mark) else source).split('\n').list()
+  var lines = source.split('\n').list().map(line => line.strip_prefix(byte_order_mark) else line)
   if lines.last() is some([]) { _ = lines.pop() }
   lines.map(line => line.strip_suffix("\r") else line)
 }
