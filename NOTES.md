@@ -1,21 +1,9 @@
 # Notes
 
 ## Open questions about the spec
-- **What does the lab's text look like?** SPEC.md gives no syntax and no sample. README.md defines
-  one, with a reaction on each line. It has no negative yields, ions or rate expressions, and
-  refuses them rather than guess. Check it against the lab's real files.
-- **What "only assists" a reaction?** We take it to be the third body `M`, the photon `hv`, and any
-  species that comes out in the amount that went in. Since "a species on both sides stays listed as
-  an ingredient", an assistant is left out of the table, but not out of the ingredients.
-- **Does an assistant with no formula make a reaction unchecked?** Yes, as SPEC.md words it, even
-  though its atoms would cancel. `M` and `hv` don't, since they count as having no atoms.
-- **Are two reactions duplicates if their rates differ?** Yes. Both stay in the table, since a
-  mechanism may mean their rates to add up.
 - **Should several byte order marks at the start of a line be ignored?** Only one is. So if a joined
   file has nothing but a mark, and the next has a mark too, that line is refused with "expected a
   species", though it looks right. A job runner avoids this by ending every file with a line end.
-- **Should odd names be refused?** A name only needs as many `(` as `)`, so `A)(B` and `()` pass,
-  and `2(OH)` is two of a species `(OH)`. Each is reported as undeclared.
 
 ## Rules that must always hold
 1. My yields are never rounded: the table has exactly what I wrote, added up for each species.
@@ -32,6 +20,10 @@
    last line end.
 
 ## Other rules
+- The syntax is the one in README.md. It has no negative yields, ions or rate expressions, and they
+  are refused.
+- A name only needs as many `(` as `)`, so `A)(B` and `()` pass, and `2(OH)` is two of a species
+  `(OH)`. An amount or a rate parameter may have any number of digits.
 - Species are numbered with the declared ones first, in their order, and then the others as they're
   first used. Ingredients and products keep the order in which they were first written.
 - A name is its own formula only when it's declared, so an undeclared `O3` has none.
@@ -41,7 +33,11 @@
 - Declaring a species again with a different formula is a mistake, and so is declaring `M` or `hv`.
   These are only reported once every line parses.
 - An emission or a deposition, with one empty side, is unbalanced like any other such reaction.
+- An assistant is what README.md says. One with no formula makes its reaction unchecked, even though
+  its atoms would cancel. `M` and `hv` don't, since they count as having no atoms.
 - An unchecked reaction has no atom counts.
+- Reactions are duplicates whatever their rates. Both stay in the table, since a mechanism may mean
+  their rates to add up.
 - `D` is deuterium, and is counted apart from `H`.
 - A formula is refused if a count begins with 0, as in `C02`, or doesn't fit in 64 bits.
 - An amount can't have an exponent, so `2E1` is refused, and two of the species E1 is `2 E1`.
