@@ -113,7 +113,8 @@ all of its names, numbers and formulas are found.
 - It has every reaction that was parsed and no other, in order, with its line, label and rate.
 - No name is listed twice among the species, and each has the formula that it was declared with. An
   undeclared one has none, apart from `M` and `hv`, which have no atoms.
-- No species has deuterium or phosphorus unless its formula was written after an `=`.
+- No species has deuterium or phosphorus unless its formula was written after an `=`. Finding the
+  `=` on its line is only tested.
 - A reaction's ingredients and products are exactly the sums of its terms, and every species on the
   left is an ingredient, even if it's on the right too.
 - The table has one entry for each species, other than a third body or a photon, whose amount a
@@ -128,12 +129,12 @@ all of its names, numbers and formulas are found.
 - Each unbalanced reaction and each duplicate has a warning of that kind, at its position.
 
 **Only tested:** splitting a line into its parts, the atoms in a formula, the list of elements, that
-a name alone is refused for a count of 1 and that other names aren't, the
-order of the species and of a side, that no unused and undeclared species is listed, the other
-warnings, that no warning is false, all columns and messages, where clashing declarations are
-reported, the tidy text, and all of the Go code. tests/model.tests compares all that's read from
-generated texts with a plain model of the rules, and tests/mistakes.tests puts mistakes in them.
-The numbers that reach Go are compared with Go's own parsers.
+a name alone is refused for a count of 1, that no other formula is taken for a nickname, the order
+of the species and of a side, that no unused and undeclared species is listed, the other warnings,
+that no warning is false, all columns and messages, where clashing declarations are reported, the
+tidy text, and all of the Go code. tests/model.tests compares all that's read from generated texts
+with a plain model of the rules, and tests/mistakes.tests puts mistakes in them. The numbers that
+reach Go are compared with Go's own parsers.
 
 **Checked at run time:** the indexes and sizes that aren't proved safe. If such a check failed,
 `Read` would return an error.
