@@ -123,6 +123,7 @@ pub fn parse(source: [u8]) -> List<Line> fails Unreadable {
 
   var lines = List<Line>(), mistakes = List<Mistake>()
   for index, bytes in split_lines(source) {
+    // Of the lines so far, just the bad ones have a mistake.
     invariant blames_each_bad_line(mistakes, lines_of(source)[..index])
     invariant if mistakes.is_empty() {
       lines.size == index
