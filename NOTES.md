@@ -16,8 +16,8 @@
 6. No line of mine is skipped: it's read, or I'm told where it's wrong and get no table.
 7. The tidy text means what mine did, and keeps my comments.
 8. No species has deuterium or phosphorus unless I wrote its formula after an `=`.
-9. A file that's read on its own isn't refused for its byte order mark when it follows another file's
-   last line end.
+9. A file that's read on its own isn't refused for its byte order mark when it follows another
+   file's last line end.
 
 ## Other rules
 - The syntax is the one in README.md. It has no negative yields, ions or rate expressions, and they

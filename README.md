@@ -67,9 +67,9 @@ R5: ISOP + OH -> 2/3 RO2 + 0.35 HO2 ; A = 2.7e-11, E = -390
 - **A `species` line** gives formulas, and may be anywhere. A name alone is its own formula, and `?`
   leaves the formula unspecified. A formula has elements, whole counts and groups, as in `(CH3)2S`.
 - **A nickname** needs an `=`. A name alone is refused if, read as a formula, it has the element D,
-  the element P, or a written count that is exactly 1, as `O1D`, `ISOP` and `O1S` do. A formula after
-  `=` may have all three, so heavy water is `D2O = D2O`. The rule doesn't catch every nickname:
-  `BC` and `CFC11` still pass as formulas, and get the wrong atoms unless you give them theirs.
+  the element P, or a written count that is exactly 1, as `O1D`, `ISOP` and `O1S` do. A formula
+  after `=` may have all three, so heavy water is `D2O = D2O`. The rule doesn't catch every
+  nickname: `BC` and `CFC11` still pass as formulas, and get the wrong atoms unless given an `=`.
 - **A reaction** takes one line. Its label and its rate are optional, and one side may be empty.
 - **A name** begins with a letter or `(`, and has ASCII letters, digits, `_` and parentheses. Case
   matters. A label has letters, digits, `_` and `.`.
