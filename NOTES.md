@@ -1,9 +1,9 @@
 # Notes
 
 ## Open questions about the spec
-- **Should several byte order marks at the start of a line be ignored?** Only one is. So if a joined
-  file has nothing but a mark, and the next has a mark too, that line is refused with "expected a
-  species", though it looks right. A job runner avoids this by ending every file with a line end.
+- **Should `M` and `hv` count when a reaction is judged open, or its amounts whole?** They do, as the
+  ticket's words have it. So `HNO3 + M ->` isn't a deposition, `hv -> NO` isn't an emission, and a
+  reaction with `0.5 M` may be completed with fractions.
 
 ## Rules that must always hold
 1. My yields are never rounded: the table has exactly what I wrote, added up for each species.
@@ -18,6 +18,12 @@
 8. No species has deuterium or phosphorus unless I wrote its formula after an `=`.
 9. A file that's read on its own isn't refused for its byte order mark when it follows another
    file's last line end.
+10. A completed reaction balances exactly, in every element, once its unwritten amounts are written
+    in.
+11. A reaction that can be completed is never called unbalanced, and each unbalanced one gets its
+    warning.
+12. Saying what's unwritten never changes what my solver gets: the species, ingredients, products,
+    assistants, table and duplicates are the same without it.
 
 ## Other rules
 - The syntax is the one in README.md. It has no negative yields, ions or rate expressions, and they
@@ -32,7 +38,11 @@
 - An undeclared species gets one warning, at its first use. One that's declared with `?` gets none.
 - Declaring a species again with a different formula is a mistake, and so is declaring `M` or `hv`.
   These are only reported once every line parses.
-- An emission or a deposition, with one empty side, is unbalanced like any other such reaction.
+- Mistakes in `unwritten` lines are reported together with those, in the order of the text. A name
+  that's listed again is compared with its first listing, even if that one was refused.
+- A line that begins with the word `unwritten` is a list, unless the word is its label. So a reaction
+  whose first term is a species of that name needs a label or an amount, as with `species`.
+- An emission or a deposition is open even if the listed species could complete it, as in `O2 ->`.
 - An assistant is what README.md says. One with no formula makes its reaction unchecked, even though
   its atoms would cancel. `M` and `hv` don't, since they count as having no atoms.
 - An unchecked reaction has no atom counts.
@@ -46,6 +56,7 @@
 - The text is UTF-8, with LF or CR LF line ends, and the tidy text has LF ends. Lines and columns
   count from 1, and a column counts bytes.
 - A byte order mark that doesn't start its line is kept in a comment, and is a mistake elsewhere.
+  That goes for a second one at the start of a line too.
 - A comment can't have another kind of line break, such as a form feed or U+2028, since it would
   hide what an editor shows as the next line.
 - The tidy text lines up the equations and rates of neighboring reactions, apart from very long ones.
