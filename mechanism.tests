@@ -173,7 +173,7 @@ test "the smallest difference is unbalanced" {
 }
 
 test "an element on only one side is unbalanced, even if the atoms are as many" {
-  found = read("species CO, NO\nCO -> NO ; k = 1\n-> NO ; k = 1\nCO -> ; k = 1")
+  found = read("species CO, NO\nCO -> NO ; k = 1\nhv -> NO ; k = 1\nCO + M -> ; k = 1")
   expect found.warning_lines() == [
     "2:1: atoms don't balance: C 1 -> 0, N 0 -> 1",
     "3:1: atoms don't balance: N 0 -> 1, O 0 -> 1",

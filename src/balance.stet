@@ -4,7 +4,7 @@ import ./catalog { Species }
 import ./fraction { Fraction, Ratio }
 import ./side { Side }
 
-pub type Balance = balanced | unbalanced | unchecked
+pub type Balance = balanced | unbalanced | unchecked | open
 
 pub data AtomCount { element: Text, left: Fraction, right: Fraction }
 
@@ -32,6 +32,13 @@ pub spec fn has_unspecified(amounts: Side, species: [Species]) -> Bool {
   any index, _ in amounts { index >= species.size or species[index].formula is none }
 }
 
+spec fn is_emission_or_deposition(left: Side, right: Side) -> Bool {
+  left.size == 0
+    or (right.size == 0
+      and left.size == 1
+      and every _, amount in left { amount.ratio().top == amount.ratio().bottom })
+}
+
 pub spec fn is_right(balance: Balance, species: [Species], left: Side, right: Side) -> Bool {
   if has_unspecified(left, species) or has_unspecified(right, species) {
     return balance is :unchecked
@@ -39,6 +46,8 @@ pub spec fn is_right(balance: Balance, species: [Species], left: Side, right: Si
 
   if every element: Text { is_conserved(element, species, left, right) } {
     balance is :balanced
+  } else if is_emission_or_deposition(left, right) {
+    balance is :open
   } else {
     balance is :unbalanced
   }
@@ -102,7 +111,18 @@ pub fn audit(species: [Species], left: Side, right: Side) -> (Balance, List<Atom
     elements.has(element) or is_conserved(element, species, left, right)
   }
 
-  (if counts.all(count => count.is_even()) { :balanced } else { :unbalanced }, counts)
+  if counts.all(count => count.is_even()) { return (:balanced, counts) }
+  (if is_open(left, right) { :open } else { :unbalanced }, counts)
+}
+
+// Any other reaction with no products, such as `OH + NO2 ->`, may have had them forgotten.
+fn is_open(left: Side, right: Side) -> Bool {
+  claim result == is_emission_or_deposition(left, right)
+
+  left.is_empty()
+    or (right.is_empty()
+      and left.size == 1
+      and left.all((_, amount) => amount.has_same_value(Fraction.of(1))))
 }
 
 fn AtomCount.of(element: Str, species: [Species], left: Side, right: Side) -> AtomCount {

@@ -72,7 +72,12 @@ fn Model.atoms(self, equation: Equation) -> List<(Text, Text, Text)>? {
 
 fn Model.balance(self, equation: Equation) -> Text {
   counts = @atoms(equation) else return "unchecked"
-  if counts.all(((_, left, right)) => left == right) { "balanced" } else { "unbalanced" }
+  if counts.all(((_, left, right)) => left == right) { return "balanced" }
+
+  is_deposition = equation.right.is_empty()
+    and without_repeats(equation.left.map(term => term.substance)) is [only]
+    and twelfths(equation.left, only) == 12
+  if equation.left.is_empty() or is_deposition { "open" } else { "unbalanced" }
 }
 
 fn Model.original_of(self, at: Size) -> Size? {
@@ -128,8 +133,8 @@ fn Model.warnings_about(self, at: Size) -> List<(Text, Text)> {
     warnings.push(("missing_rate", "this reaction has no rate"))
   }
 
-  uneven = (@atoms(equation) else []).filter(((_, left, right)) => left != right)
-  if not uneven.is_empty() {
+  if @balance(equation) == "unbalanced" {
+    uneven = (@atoms(equation) else []).filter(((_, left, right)) => left != right)
     details = uneven.map(((element, left, right)) => "{element} {left} -> {right}").join(", ")
     warnings.push(("unbalanced", "atoms don't balance: {details}"))
   }

@@ -68,6 +68,7 @@ const (
 	Balanced   Balance = "balanced"
 	Unbalanced Balance = "unbalanced"
 	Unchecked  Balance = "unchecked" // One of its formulas is unspecified.
+	Open       Balance = "open"      // It's an emission or a deposition.
 )
 
 type AtomCount struct {

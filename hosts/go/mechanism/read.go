@@ -66,6 +66,7 @@ var balances = map[C.mechanism_Balance]Balance{
 	C.mechanism_Balance_balanced:   Balanced,
 	C.mechanism_Balance_unbalanced: Unbalanced,
 	C.mechanism_Balance_unchecked:  Unchecked,
+	C.mechanism_Balance_open:       Open,
 }
 
 // convert copies one of the library's lists into Go's memory.

@@ -62,6 +62,11 @@ func TestBalance(t *testing.T) {
 	expectPrinted(t, m.Warnings, "[{3:1 unbalanced atoms atoms don't balance: N 1 -> 0, O 1 -> 0.5}]")
 }
 
+func TestOpen(t *testing.T) {
+	m := mustRead(t, "species NO\n-> NO ; k = 1\nNO -> ; k = 1")
+	expectPrinted(t, []any{m.Reactions[0].Balance, m.Reactions[1].Balance, m.Warnings}, "[open open []]")
+}
+
 func TestDuplicates(t *testing.T) {
 	m := mustRead(t, "species NO, O3, NO2, O2\nNO + O3 -> NO2 + O2 ; k = 1\nO3 + NO -> O2 + NO2 ; k = 2")
 	expectPrinted(t, m.Duplicates, "[{1 0}]")
