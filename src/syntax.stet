@@ -20,6 +20,16 @@ pub data Word { text: Str, position: Position }
 // or `hv` alone.
 pub data Declaration { name: Word, written: Str?, formula: Formula? }
 
+// What may happen to a species that a reaction leaves out.
+pub table Sign | spelling: Str {
+  either       | ""
+  made         | "+"
+  used_up      | "-"
+}
+
+// A name on an `unwritten` line.
+pub data Listing { name: Word, sign: Sign }
+
 // `written` is the amount as it was spelled, and is empty if it was left out.
 pub data Term { name: Word, written: Str, amount: Fraction }
 
@@ -34,7 +44,11 @@ pub data Equation {
   rate: List<Parameter>,
 }
 
-pub type Statement = blank | species(List<Declaration>) | reaction(Equation)
+pub type Statement =
+  | blank
+  | species(List<Declaration>)
+  | unwritten(List<Listing>)
+  | reaction(Equation)
 
 // `comment` is what followed the `#`.
 pub data Line { statement: Statement, comment: Str? }
@@ -213,6 +227,10 @@ fn Parser.statement(edit self) -> Statement {
     return :species(@declarations())
   }
 
+  if label is none and @scanner.eat_keyword("unwritten", name_bytes) {
+    return :unwritten(@listings())
+  }
+
   left = if @scanner.rest.trim_start().starts_with("->") { [] } else { @terms() }
   if not @scanner.eat_token("->") { fail @scanner.error("expected `+` or `->`") }
 
@@ -268,6 +286,19 @@ fn Parser.declaration(edit self) -> Declaration {
   }
 
   Declaration { name, written, formula: atoms }
+}
+
+fn Parser.listings(edit self) -> List<Listing> {
+  var listings: List<Listing> = [@listing()]
+  while @scanner.eat_token(",") { listings.push(@listing()) }
+  if not @is_at_end() { fail @scanner.error("expected `,` or the end of the line") }
+  listings
+}
+
+fn Parser.listing(edit self) -> Listing {
+  if @scanner.eat_token("+") { return Listing { name: @name(), sign: :made } }
+  if @scanner.eat_token("-") { return Listing { name: @name(), sign: :used_up } }
+  Listing { name: @name(), sign: :either }
 }
 
 fn Parser.terms(edit self) -> List<Term> {

@@ -65,8 +65,8 @@ test "one side may be empty, as for an emission or a deposition" {
   expect equation(each("HNO3 ->", "HNO3 -> ; k = 0")).right.is_empty()
 }
 
-test "a label may be a number or the word species" {
-  label = each("12", "species")
+test "a label may be a number or a keyword" {
+  label = each("12", "species", "unwritten")
   expect equation("{label} : 2 A -> B").label == label
 }
 
@@ -105,6 +105,18 @@ test "a species is its own formula, has one, or has none" {
   expect found[0].formula == Map.of_pairs([("O", 3)])
   expect found[1].formula == Map.of_pairs([("C", 5), ("H", 8)])
   expect found[2].formula is none
+}
+
+test "an unwritten line lists names, each with a sign or none" {
+  [Line { statement: :unwritten(found), .. }] =
+    parse(" unwritten O2 ,-H2O,+ CO2 # air") else panic("expected a list")
+  expect found.map(one => (one.name.text, one.name.position.column, one.sign))
+    == [("O2", 12, :either), ("H2O", 17, :used_up), ("CO2", 23, :made)]
+}
+
+test "the word unwritten is a name unless it's the first word of its line" {
+  expect is_name(each("unwritten_1", "unwritten(1)", "Unwritten"))
+  expect equation(each("R1: unwritten -> B", "1 unwritten -> B")).left[0].name.text == "unwritten"
 }
 
 test "blank lines and comments are kept, whatever editor saved them" {
@@ -159,6 +171,13 @@ test "a mistake is located" {
     ("species X =", "12: expected a formula"),
     ("species X = C02", "14: a count can't begin with 0"),
     ("species PAN", "10: A isn't an element: write `PAN = FORMULA` or `PAN = ?`"),
+    ("unwritten", "10: expected a species"),
+    ("unwritten O2 H2O", "14: expected `,` or the end of the line"),
+    ("unwritten 2 O2", "11: expected a species"),
+    ("unwritten O2,", "14: expected a species"),
+    ("unwritten +-O2", "12: expected a species"),
+    ("unwritten O2 = O2", "14: expected `,` or the end of the line"),
+    ("unwritten -> O2", "12: expected a species"),
     ("# old Mac\rA -> B", "10: a line has to end in LF or CR LF, and not in CR alone"),
   )
 

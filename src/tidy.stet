@@ -1,7 +1,7 @@
 // Rewrites a mechanism with even spacing. Only whitespace changes, so numbers keep their
 // significant figures, and everything stays on the line that its warnings name.
 
-import ./syntax { Declaration, Equation, Line, Term }
+import ./syntax { Declaration, Equation, Line, Listing, Term }
 
 // A longer label or equation sticks out, rather than push all of its neighbors to the right.
 const max_label_width = 24
@@ -39,6 +39,7 @@ fn line_text(line: Line, columns: Columns) -> Text {
   code = match line.statement {
     :blank => ""
     :species(declarations) => "species {declarations.map(declaration_text).join(", ")}"
+    :unwritten(listings) => "unwritten {listings.map(listing_text).join(", ")}"
     :reaction(equation) => reaction_text(equation, columns)
   }
 
@@ -50,6 +51,8 @@ fn declaration_text(declaration: Declaration) -> Text {
   written = declaration.written else return declaration.name.text
   "{declaration.name.text} = {written}"
 }
+
+fn listing_text(listing: Listing) -> Text { "{listing.sign.spelling}{listing.name.text}" }
 
 fn reaction_text(equation: Equation, columns: Columns) -> Text {
   start = label_text(equation).pad_end(columns.label) + equation_text(equation)

@@ -41,3 +41,5 @@ test "a label or equation of the greatest width still moves the others" {
 expect tidied("") == ""
 expect tidied("\u{feff}A -> B # é  \r\n\r\n") == "A -> B  # é\n\n"
 expect tidied("A -> 2 E1") == "A -> 2 E1\n"
+expect tidied("  unwritten   O2 ,H2O,+ CO2 # air") == "unwritten O2, H2O, +CO2  # air\n"
+expect tidied("unwritten-O2") == "unwritten -O2\n"

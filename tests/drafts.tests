@@ -44,6 +44,7 @@ pub table Label | spelling: Str {
   number        | "12"
   dotted        | "jpl_4.b"
   keyword       | "species"
+  other_keyword | "unwritten"
 }
 
 pub table Comment | spelling: Str {

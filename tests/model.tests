@@ -322,11 +322,11 @@ test "joined files are read as if none had a byte order mark" (drafted: List<(Li
 
 const pieces: List<Text> = [
   "", " ", "\n", "#", "species ", ",", "=", "?", ":", "2", ".", "/", "E", "e1", "O", "(", ")", "+",
-  "-", "->", ";", "k=1",
+  "-", "->", ";", "k=1", "unwritten ",
 ]
 
 test "any text near a good one that can be read is tidied faithfully" {
-  source = "species X=O2,Y=?,NO #a\nR1:2X+M->.5Y+1/3E+NO;k=1e-3,n=2#b\n->X\n"
+  source = "species X=O2,Y=?,NO #a\nR1:2X+M->.5Y+1/3E+NO;k=1e-3,n=2#b\n->X\nunwritten+X,NO#c\n"
   at = each(0..source.size)
   for piece in pieces {
     expect_faithful_tidy(source[..at] + piece + source[at..])
