@@ -7,6 +7,7 @@ import ./src/formula
 import ./src/reaction { Reaction }
 import ./src/syntax { Unreadable }
 import ./src/tidy
+import ./src/unwritten { Unwritten }
 import ./src/warning { Warning }
 
 // Species and reactions refer to each other by their indexes in these lists.
@@ -89,10 +90,15 @@ export fn read(source: [u8]) -> Mechanism fails Unreadable {
   }
 
   lines = syntax.parse(source)
-  prove every declared in catalog.declarations_in(lines) { declared.guesses_no_d_or_p() }
+  prove every one in catalog.declarations_in(lines) { one.guesses_no_d_or_p() }
 
   var warnings = List<Warning>()
-  var known = Catalog.declared_in(lines, edit warnings)
+  (declared, clashes) = Catalog.declared_in(lines, edit warnings)
+  (_, bad_listings) = Unwritten.listed_in(lines, declared, edit warnings)
+  mistakes = (clashes + bad_listings).sorted_by(bad => (bad.position.line, bad.position.column))
+  if not mistakes.is_empty() { fail Unreadable { mistakes } }
+
+  var known = declared
   written = reaction.written_in(lines, edit known, edit warnings)
   reactions = written.map(one => Reaction.of(one, known.species))
   repeats = duplicates.find(reactions, known.species)

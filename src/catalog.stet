@@ -1,7 +1,7 @@
 // The species of a mechanism, and the index that each name stands for.
 
 import ./formula { Formula }
-import ./syntax { Declaration, Line, Mistake, Unreadable, Word }
+import ./syntax { Declaration, Line, Mistake, Word }
 import ./warning { Warning }
 
 pub type SpeciesKind = chemical | third_body | photon
@@ -66,10 +66,13 @@ pub spec fn has_distinct_names(species: [Species]) -> Bool {
 }
 
 // Collects the declarations, which may come before or after the reactions that use them.
-pub fn Catalog.declared_in(lines: [Line], edit warnings: List<Warning>) -> Catalog
-    fails Unreadable {
-  claim succeeds == are_consistent(declarations_in(lines))
-  claim if succeeds { are_as_declared(result.species, declarations_in(lines)) }
+// If there are mistakes, a name has the first formula that it was given.
+pub fn Catalog.declared_in(
+  lines: [Line],
+  edit warnings: List<Warning>,
+) -> (Catalog, List<Mistake>) {
+  claim result.1.is_empty() == are_consistent(declarations_in(lines))
+  claim if result.1.is_empty() { are_as_declared(result.0.species, declarations_in(lines)) }
 
   declarations = lines.flat_map(line => if line.statement is :species(found) { found } else { [] })
   var catalog = Catalog {}, first_lines = Map<Text, Int>(), mistakes = List<Mistake>()
@@ -104,9 +107,10 @@ pub fn Catalog.declared_in(lines: [Line], edit warnings: List<Warning>) -> Catal
     }
   }
 
-  if not mistakes.is_empty() { fail Unreadable { mistakes } }
-  catalog
+  (catalog, mistakes)
 }
+
+pub fn Catalog.find(self, name: Str) -> Size? { @indexes.get(name) }
 
 // The species that were there keep their indexes, and no formula is guessed for one that's added.
 pub spec fn Catalog.extends(self, before: Catalog) -> Bool {

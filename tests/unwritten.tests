@@ -14,6 +14,20 @@ fn read_lines(lines: [Str]) -> Mechanism { mechanism.read(text_of(lines)) }
 
 fn verdicts(found: Mechanism) -> List<Text> { found.reactions.map(one => "{one.balance.name}") }
 
+fn warnings(found: Mechanism) -> List<Text> {
+  found.warnings.map(one => "{one.position.line}:{one.position.column}: {one.message}")
+}
+
+fn mistakes_in(lines: [Str]) -> List<Text> {
+  _ = read_lines(lines) catch unreadable {
+    return unreadable.mistakes.map(
+      bad => "{bad.position.line}:{bad.position.column}: {bad.message}"
+    )
+  }
+
+  []
+}
+
 fn atom_counts(found: Mechanism) -> List<Text> {
   found.reactions[0].atoms.map(count => "{count.element} {count.left} {count.right}")
 }
@@ -39,4 +53,57 @@ test "a deposition is of just one of one species" {
 test "unchecked and balanced come before open" {
   expect verdicts(read_lines(["-> RO2", "RO2 ->", "-> hv", "M ->"]))
     == ["unchecked", "unchecked", "balanced", "balanced"]
+}
+
+test "a name that can't be listed is refused, and I'm told why" {
+  ambiguous = "so nobody could say which was left out"
+  (list, expected) = each(
+    ("O2, O3", "15: O3 can be made from O2, {ambiguous}"),
+    ("O2, H2O, H2", "20: H2 can be made from O2 and H2O, {ambiguous}"),
+    ("+O2, NO, +H2O, +H2", "27: H2 can be made from O2 and H2O, {ambiguous}"),
+    ("O2, +O2", "16: O2 is already listed as unwritten on line 2, with a different sign"),
+    ("-O2, O2", "16: O2 is already listed as unwritten on line 2, with a different sign"),
+    ("-O2, + O2", "18: O2 is already listed as unwritten on line 2, with a different sign"),
+    ("RO2", "11: RO2 is declared with `?`, so it can't be listed as unwritten"),
+    ("N2", "11: N2 isn't declared, so it can't be listed as unwritten"),
+    ("M", "11: M is built in, so it can't be listed as unwritten"),
+    ("-hv", "12: hv is built in, so it can't be listed as unwritten"),
+  )
+
+  expect mistakes_in(["unwritten {list}"]) == ["2:{expected}"]
+}
+
+test "a name that a reaction uses is still undeclared" {
+  expect mistakes_in(["N2 + O -> N2", "unwritten N2"])
+    == ["3:11: N2 isn't declared, so it can't be listed as unwritten"]
+}
+
+test "bad listings and clashing declarations are reported together, in order" {
+  expect mistakes_in(["unwritten O2, N2", "species O2 = N2", "unwritten X, N2, X", "species X = O"])
+    == [
+      "2:15: N2 isn't declared, so it can't be listed as unwritten",
+      "3:9: O2 is already declared on line 1, with a different formula",
+      "4:11: X can be made from O2, so nobody could say which was left out",
+      "4:14: N2 isn't declared, so it can't be listed as unwritten",
+    ]
+}
+
+test "a bad listing is only reported once every line parses" {
+  expect mistakes_in(["unwritten M", "unwritten"]) == ["3:10: expected a species"]
+}
+
+test "listing a name again with the same sign only gets a warning" {
+  found = read_lines(["unwritten O2, +CO2", "unwritten +CO2, O2"])
+  expect warnings(found) == [
+    "3:12: CO2 is already listed as unwritten on line 2",
+    "3:17: O2 is already listed as unwritten on line 2",
+  ]
+
+  expect found.warnings.all(one => one.kind == :repeated_species)
+}
+
+test "a list may come before the declarations, and doesn't affect the order of the species" {
+  found = mechanism.read("unwritten H2O, O2\nspecies O2, OH, H2O")
+  expect found.species.map(one => one.name) == ["O2", "OH", "H2O"]
+  expect found.warnings.is_empty()
 }
