@@ -94,13 +94,13 @@ export fn read(source: [u8]) -> Mechanism fails Unreadable {
 
   var warnings = List<Warning>()
   (declared, clashes) = Catalog.declared_in(lines, edit warnings)
-  (_, bad_listings) = Unwritten.listed_in(lines, declared, edit warnings)
+  (left_out, bad_listings) = Unwritten.listed_in(lines, declared, edit warnings)
   mistakes = (clashes + bad_listings).sorted_by(bad => (bad.position.line, bad.position.column))
   if not mistakes.is_empty() { fail Unreadable { mistakes } }
 
   var known = declared
   written = reaction.written_in(lines, edit known, edit warnings)
-  reactions = written.map(one => Reaction.of(one, known.species))
+  reactions = written.map(one => Reaction.of(one, known.species, left_out))
   repeats = duplicates.find(reactions, known.species)
   proof duplicates.reorderings_are_found(
     repeats,

@@ -1,10 +1,12 @@
 // Counts the atoms on each side of a reaction.
 
 import ./catalog { Species }
+import ./completion
 import ./fraction { Fraction, Ratio }
 import ./side { Side }
+import ./unwritten { Unwritten }
 
-pub type Balance = balanced | unbalanced | unchecked | open
+pub type Balance = balanced | unbalanced | unchecked | open | completed
 
 pub data AtomCount { element: Text, left: Fraction, right: Fraction }
 
@@ -83,14 +85,29 @@ pub spec fn are_the_counts(
     and counts.strictly_sorted((a, b) => a.element < b.element)
 }
 
-// Returns the verdict, and a count for each element in order of its symbol. An unchecked reaction
-// has no counts, since those of its known species alone would mislead.
-pub fn audit(species: [Species], left: Side, right: Side) -> (Balance, List<AtomCount>) {
+// Returns the verdict, a count for each element in order of its symbol, and the unwritten amounts.
+// An unchecked reaction has no counts, since those of its known species alone would mislead.
+pub fn audit(
+  species: [Species],
+  left_out: Unwritten,
+  left: Side,
+  right: Side,
+) -> (Balance, List<AtomCount>, Side) {
   claim is_right(result.0, species, left, right)
   claim are_the_counts(result.1, species, left, right)
 
-  var elements = elements_in(left, species) else return (:unchecked, [])
-  elements.append(elements_in(right, species) else return (:unchecked, []))
+  counts = count_all(species, left, right) else return (:unchecked, [], Side())
+  if counts.all(count => count.is_even()) { return (:balanced, counts, Side()) }
+  if is_open(left, right) { return (:open, counts, Side()) }
+
+  amounts = completion.find(left_out, counts, left, right) else return (:unbalanced, counts, Side())
+  (:completed, counts, amounts)
+}
+
+// Returns none if a formula is unspecified.
+fn count_all(species: [Species], left: Side, right: Side) -> List<AtomCount>? {
+  var elements = try elements_in(left, species)
+  elements.append(try elements_in(right, species))
   elements.sort()
   elements.dedup()
 
@@ -111,8 +128,7 @@ pub fn audit(species: [Species], left: Side, right: Side) -> (Balance, List<Atom
     elements.has(element) or is_conserved(element, species, left, right)
   }
 
-  if counts.all(count => count.is_even()) { return (:balanced, counts) }
-  (if is_open(left, right) { :open } else { :unbalanced }, counts)
+  counts
 }
 
 // Any other reaction with no products, such as `OH + NO2 ->`, may have had them forgotten.

@@ -146,7 +146,15 @@ pub fn Fraction.parse(text: Str) -> Fraction? {
   reduce((try parse_digits(whole + places)).to_integer(), power_of_ten(places.size))
 }
 
+pub fn Fraction.quotient(top: Integer, bottom: Integer) -> Fraction {
+  require not bottom.is_zero()
+
+  reduce(if bottom.negative { top.neg() } else { top }, bottom.magnitude)
+}
+
 pub fn Fraction.is_zero(self) -> Bool { @numerator.is_zero() }
+
+pub fn Fraction.is_whole(self) -> Bool { @denominator.compare(Nat.from_u64(1)) == 0 }
 
 pub fn Fraction.has_same_value(self, other: Fraction) -> Bool {
   claim result == @ratio().equals(other.ratio())

@@ -5,6 +5,7 @@ import ./catalog { Catalog, Species }
 import ./changes
 import ./side { Side, Term }
 import ./syntax { Equation, Line, Parameter, Position }
+import ./unwritten { Unwritten }
 import ./warning { Warning }
 
 // An equation whose names have been looked up. `label` is empty if it has none.
@@ -28,6 +29,9 @@ pub data Reaction {
   balance: Balance,
   // In order of symbol, and empty if the reaction is unchecked.
   atoms: List<AtomCount>,
+  // What a completed reaction makes without saying so, in order of species. An amount is negative
+  // if it's used up, and is never 0. Other reactions have none.
+  unwritten: Side,
 }
 
 pub spec fn equations_in(lines: [Line]) -> [Equation] {
@@ -139,7 +143,7 @@ pub spec fn Reaction.is_judged_rightly(self, species: [Species]) -> Bool {
     and changes.are_the_assistants(@assistants, species, @ingredients, @products)
 }
 
-pub fn Reaction.of(written: Written, species: [Species]) -> Reaction {
+pub fn Reaction.of(written: Written, species: [Species], left_out: Unwritten) -> Reaction {
   // A species stays an ingredient whether or not it's on the right too.
   claim every index: Size {
     result.ingredients.has(index) == written.left.any(term => term.species == index)
@@ -150,7 +154,7 @@ pub fn Reaction.of(written: Written, species: [Species]) -> Reaction {
 
   ingredients = side.add_up(written.left)
   products = side.add_up(written.right)
-  (verdict, atoms) = balance.audit(species, ingredients, products)
+  (verdict, atoms, amounts) = balance.audit(species, left_out, ingredients, products)
   Reaction {
     position: written.position,
     label: written.label,
@@ -160,6 +164,7 @@ pub fn Reaction.of(written: Written, species: [Species]) -> Reaction {
     rate: written.rate,
     balance: verdict,
     atoms,
+    unwritten: amounts,
   }
 }
 

@@ -71,6 +71,13 @@ pub fn amount_in(side: Side, species: Size) -> Fraction {
   side.get(species) else Fraction.of(0)
 }
 
+// Returns the same amounts, in the order of the species.
+pub fn in_order(side: Side) -> Side {
+  var sorted = Side()
+  for species in side.keys().sorted() { sorted[species] = side[species] }
+  sorted
+}
+
 pub spec fn lists_in_order(terms: [Term], side: Side) -> Bool {
   terms.strictly_sorted((a, b) => a.species < b.species)
     and every term in terms { side.get(term.species) == term.amount }

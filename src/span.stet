@@ -109,4 +109,10 @@ pub fn vector_of(atoms: Formula) -> Vector {
   vector
 }
 
+pub fn times(vector: Vector, factor: Integer) -> Vector {
+  var product = Vector()
+  for element, number in vector { product[element] = number.mul(factor) }
+  product
+}
+
 fn entry(vector: Vector, element: Str) -> Integer { vector.get(element) else Integer.from_int(0) }

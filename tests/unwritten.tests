@@ -4,6 +4,8 @@ import /mechanism { Mechanism }
 
 const declarations = "species O, O2, O3, OH, HO2, H2O, H2, CO, CO2, CH4, CH3O2, HCHO, NO, NO2, NO3, N2O5, HNO3, RO2 = ?"
 
+const air = "unwritten O2, H2O, +CO2"
+
 // The lines come after the declarations, so the first is line 2. Each reaction is given a rate.
 fn text_of(lines: [Str]) -> Text {
   rated = lines.map(line => if line.contains("->") { "{line} ; k = 1" } else { "{line}" })
@@ -12,7 +14,13 @@ fn text_of(lines: [Str]) -> Text {
 
 fn read_lines(lines: [Str]) -> Mechanism { mechanism.read(text_of(lines)) }
 
-fn verdicts(found: Mechanism) -> List<Text> { found.reactions.map(one => "{one.balance.name}") }
+// Each reaction's verdict, followed by its unwritten amounts.
+fn verdicts(found: Mechanism) -> List<Text> {
+  found.reactions.map(one => {
+    amounts = one.unwritten.map((index, amount) => ", {amount} {found.species[index].name}")
+    "{one.balance.name}{amounts.join("")}"
+  })
+}
 
 fn warnings(found: Mechanism) -> List<Text> {
   found.warnings.map(one => "{one.position.line}:{one.position.column}: {one.message}")
@@ -34,7 +42,7 @@ fn atom_counts(found: Mechanism) -> List<Text> {
 
 test "an emission or a deposition is open, and gets no warning" {
   equation = each("-> 0.9 NO + 0.1 NO2", "HNO3 ->", "O2 ->", "0.5 O3 + 1/2 O3 ->", "-> 2 NO + M")
-  found = read_lines([equation])
+  found = read_lines([each("", air), equation])
   expect verdicts(found) == ["open"]
   expect found.warnings.is_empty()
 }
@@ -51,8 +59,94 @@ test "a deposition is of just one of one species" {
 }
 
 test "unchecked and balanced come before open" {
-  expect verdicts(read_lines(["-> RO2", "RO2 ->", "-> hv", "M ->"]))
+  expect verdicts(read_lines([each("", air), "-> RO2", "RO2 ->", "-> hv", "M ->"]))
     == ["unchecked", "unchecked", "balanced", "balanced"]
+}
+
+test "a reaction is completed by what's unwritten, and only a slip gets a warning" {
+  found = read_lines([
+    each(air, "  unwritten   O2 ,H2O,+ CO2 # air"),
+    "R4: O3 + NO -> NO2",
+    "OH + CH4 -> CH3O2",
+    "OH + CO -> HO2",
+    "N2O5 -> 2 HNO3",
+    "O + O2 + M -> O3",
+    "NO3 + NO -> NO2",
+  ])
+
+  expect verdicts(found) == [
+    "completed, 1 O2",
+    "completed, -1 O2, 1 H2O",
+    "completed, -1 O2, 1 CO2",
+    "completed, -1 H2O",
+    "balanced",
+    "unbalanced",
+  ]
+
+  expect warnings(found) == ["8:1: atoms don't balance: N 2 -> 1, O 4 -> 2"]
+  expect atom_counts(found) == ["N 1 1", "O 4 2"]
+}
+
+test "unwritten amounts have to be whole if every total amount is" {
+  (equation, verdict) = each(
+    ("HO2 + NO -> NO2", "unbalanced"),
+    ("HO2 + NO -> 1/2 NO2 + 1/2 NO2", "unbalanced"),
+    ("1.0 HO2 + NO -> 2/2 NO2", "unbalanced"),
+    ("2 HO2 + 2 NO -> 2 NO2", "unbalanced"),
+    ("4 HO2 + 4 NO -> 4 NO2", "completed, 1 O2, 2 H2O"),
+    ("HO2 + 1.5 NO -> NO2 + 0.5 NO", "completed, 0.25 O2, 0.5 H2O"),
+    ("HO2 + NO + 0.5 M -> NO2", "completed, 0.25 O2, 0.5 H2O"),
+    ("NO3 + hv -> 0.89 NO2 + 0.89 O + 0.11 NO", "completed, 0.11 O2"),
+    ("OH + CH4 -> 1/3 CH3O2 + 2/3 HCHO", "completed, -5/6 O2, 4/3 H2O"),
+  )
+
+  expect verdicts(read_lines([air, equation])) == [verdict]
+}
+
+test "a sign says whether a species may be made or used up" {
+  (list, equation, verdict) = each(
+    (air, "HO2 -> OH + CO", "unbalanced"),
+    ("unwritten CO2, H2O, O2", "HO2 -> OH + CO", "completed, 1 O2, -1 CO2"),
+    ("unwritten -O2", "O + M -> O3", "completed, -1 O2"),
+    ("unwritten -O2", "O3 + NO -> NO2", "unbalanced"),
+    ("unwritten -H2O, +O2, +CO2", "O3 + NO -> NO2", "completed, 1 O2"),
+  )
+
+  expect verdicts(read_lines([list, equation])) == [verdict]
+}
+
+test "a reaction with no products may be completed, if it isn't a deposition" {
+  expect verdicts(read_lines([air, "OH + NO2 ->", "OH + HO2 ->", "2 O3 ->"]))
+    == ["unbalanced", "completed, 1 O2, 1 H2O", "completed, 3 O2"]
+}
+
+test "a species may be both written and unwritten" {
+  expect verdicts(read_lines([air, "2 O3 -> O2"])) == ["completed, 2 O2"]
+}
+
+test "unwritten amounts stay out of the table and the duplicates" {
+  found = read_lines([
+    "O3 + NO -> NO2",
+    "O3 + NO -> NO2 + O2",
+    "NO + O3 -> NO2",
+    "unwritten O2",
+    "unwritten O2",
+  ])
+
+  expect verdicts(found) == ["completed, 1 O2", "balanced", "completed, 1 O2"]
+  expect warnings(found) == [
+    "4:1: this is a duplicate of the reaction on line 2",
+    "6:11: O2 is already listed as unwritten on line 5",
+  ]
+
+  oxygen = found.changes.filter(change => found.species[change.species].name == "O2")
+  expect oxygen.map(change => change.reaction) == [1]
+}
+
+test "a label named unwritten lists nothing" {
+  found = read_lines(["unwritten: O + O -> O2", "O3 + NO -> NO2"])
+  expect found.reactions[0].label == "unwritten"
+  expect verdicts(found) == ["balanced", "unbalanced"]
 }
 
 test "a name that can't be listed is refused, and I'm told why" {
