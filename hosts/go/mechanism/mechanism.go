@@ -39,7 +39,7 @@ type Species struct {
 	Formula map[string]int64
 }
 
-// A Term is the total amount of one species on one side of a reaction.
+// A Term is the total amount of one species on one side of a reaction, or left unwritten.
 type Term struct {
 	Species int
 	Amount  *big.Rat
@@ -60,6 +60,9 @@ type Reaction struct {
 	Rate        []Parameter
 	Balance     Balance
 	Atoms       []AtomCount // In order of symbol, and empty if the reaction is unchecked.
+	// Unwritten is what a completed reaction leaves out, in order of species. An amount is positive
+	// if it's made, negative if it's used up, and never 0. It's in neither Atoms nor Changes.
+	Unwritten []Term
 }
 
 type Balance string
@@ -69,6 +72,7 @@ const (
 	Unbalanced Balance = "unbalanced"
 	Unchecked  Balance = "unchecked" // One of its formulas is unspecified.
 	Open       Balance = "open"      // It's an emission or a deposition.
+	Completed  Balance = "completed" // It balances with its Unwritten amounts.
 )
 
 type AtomCount struct {

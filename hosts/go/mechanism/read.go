@@ -67,6 +67,7 @@ var balances = map[C.mechanism_Balance]Balance{
 	C.mechanism_Balance_unbalanced: Unbalanced,
 	C.mechanism_Balance_unchecked:  Unchecked,
 	C.mechanism_Balance_open:       Open,
+	C.mechanism_Balance_completed:  Completed,
 }
 
 // convert copies one of the library's lists into Go's memory.
@@ -111,6 +112,7 @@ func toReaction(r *C.mechanism_Reaction) Reaction {
 		Rate:        convert(r.rate.data, r.rate.size, toParameter),
 		Balance:     balances[r.balance],
 		Atoms:       convert(r.atoms.data, r.atoms.size, toAtomCount),
+		Unwritten:   convert(r.unwritten.data, r.unwritten.size, toTerm),
 	}
 }
 

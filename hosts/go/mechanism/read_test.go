@@ -67,6 +67,14 @@ func TestOpen(t *testing.T) {
 	expectPrinted(t, []any{m.Reactions[0].Balance, m.Reactions[1].Balance, m.Warnings}, "[open open []]")
 }
 
+func TestUnwritten(t *testing.T) {
+	m := mustRead(t, "species O2, H2O, OH, CH4, CH3O2, HCHO\nunwritten H2O, O2\n"+
+		"OH + CH4 -> 1/3 CH3O2 + 2/3 HCHO ; k = 1\nOH -> CH4 ; k = 1\nO2 -> ; k = 1")
+	for i, want := range []string{"completed [{0 -5/6} {1 4/3}]", "unbalanced []", "open []"} {
+		expectPrinted(t, fmt.Sprintf("%v %v", m.Reactions[i].Balance, m.Reactions[i].Unwritten), want)
+	}
+}
+
 func TestDuplicates(t *testing.T) {
 	m := mustRead(t, "species NO, O3, NO2, O2\nNO + O3 -> NO2 + O2 ; k = 1\nO3 + NO -> O2 + NO2 ; k = 2")
 	expectPrinted(t, m.Duplicates, "[{1 0}]")

@@ -11,6 +11,7 @@ import (
 	"flag"
 	"fmt"
 	"io"
+	"math/big"
 	"os"
 	"strings"
 
@@ -69,21 +70,20 @@ func check(path string, tidy bool, stdout, stderr io.Writer) error {
 	return err
 }
 
-// table has a line for each reaction, with its net changes and its assistants.
+// table has a line for each reaction, with its net changes, its assistants and what's unwritten.
 func table(m *mechanism.Mechanism) string {
 	cells := make([][]string, len(m.Reactions))
 	for _, change := range m.Changes {
-		net := change.Net.RatString()
-		if change.Net.Sign() > 0 {
-			net = "+" + net
-		}
-		cells[change.Reaction] = append(cells[change.Reaction], net+" "+m.Species[change.Species].Name)
+		cells[change.Reaction] = append(cells[change.Reaction], signed(change.Net)+" "+m.Species[change.Species].Name)
 	}
 
 	var text strings.Builder
 	for i, reaction := range m.Reactions {
 		for _, species := range reaction.Assistants {
 			cells[i] = append(cells[i], m.Species[species].Name+" assists")
+		}
+		for _, term := range reaction.Unwritten {
+			cells[i] = append(cells[i], signed(term.Amount)+" "+m.Species[term.Species].Name+" unwritten")
 		}
 		name := reaction.Label
 		if name == "" {
@@ -92,4 +92,11 @@ func table(m *mechanism.Mechanism) string {
 		fmt.Fprintf(&text, "%s (%s): %s\n", name, reaction.Balance, strings.Join(cells[i], ", "))
 	}
 	return text.String()
+}
+
+func signed(amount *big.Rat) string {
+	if amount.Sign() > 0 {
+		return "+" + amount.RatString()
+	}
+	return amount.RatString()
 }

@@ -40,6 +40,19 @@ FILE:11:1: warning: this is a duplicate of the reaction on line 8
 `)
 }
 
+func TestUnwrittenExample(t *testing.T) {
+	source, err := os.ReadFile("../../../../examples/air.mech")
+	if err != nil {
+		t.Fatal(err)
+	}
+	expectRun(t, string(source), nil, 0, `E1 (open): +9/10 NO, +1/10 NO2
+D1 (open): -1 HNO3
+R4 (completed): -1 O3, -1 NO, +1 NO2, +1 O2 unwritten
+R5 (completed): -1 OH, +1 HO2, -1 CO, M assists, -1 O2 unwritten, +1 CO2 unwritten
+R6 (unbalanced): -1 NO, +1 NO2, -1 NO3
+`, "FILE:9:1: warning: atoms don't balance: N 2 -> 1, O 4 -> 2\n")
+}
+
 func TestTidy(t *testing.T) {
 	expectRun(t, "species O,O2\n2O->O2;k=1", []string{"-tidy"}, 0, "species O, O2\n2 O -> O2 ; k = 1\n", "")
 }
