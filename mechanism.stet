@@ -2,12 +2,13 @@
 
 import ./src/catalog { Catalog, Species }
 import ./src/changes { Change }
+import ./src/completion
 import ./src/duplicates { Duplicate }
 import ./src/formula
 import ./src/reaction { Reaction }
 import ./src/syntax { Unreadable }
 import ./src/tidy
-import ./src/unwritten { Unwritten }
+import ./src/unwritten { Listed, Unwritten }
 import ./src/warning { Warning }
 
 // Species and reactions refer to each other by their indexes in these lists.
@@ -26,10 +27,12 @@ pub data Mechanism {
 
 // Fails if any line can't be read, since a solver would run happily without that reaction.
 export fn read(source: [u8]) -> Mechanism fails Unreadable {
-  // A text is refused only for a line that doesn't parse, or for declarations that clash.
+  // A text is refused only for a line that doesn't parse, for declarations that clash, or for a
+  // name that can't be listed as unwritten.
   claim succeeds
     == (syntax.parse(source) returns parsed
-      and catalog.are_consistent(catalog.declarations_in(parsed)))
+      and catalog.are_consistent(catalog.declarations_in(parsed))
+      and unwritten.are_valid(unwritten.listings_in(parsed), catalog.declarations_in(parsed)))
 
   // The caller gets every mistake that the parser found.
   claim if syntax.parse(source) fails unreadable { fails unreadable }
@@ -54,6 +57,15 @@ export fn read(source: [u8]) -> Mechanism fails Unreadable {
     reaction.are_readings_of(result.reactions, reaction.equations_in(parsed), result.species)
   }
 
+  // Whatever is listed, a completed reaction neither makes atoms nor loses them.
+  claim if succeeds {
+    every one in result.reactions {
+      if one.balance is :completed {
+        completion.balances_with(one.unwritten, result.species, one.ingredients, one.products)
+      }
+    }
+  }
+
   // No ingredient is missing from a rate law, even if it's on the right too.
   claim if succeeds and syntax.parse(source) returns parsed {
     every at, equation in reaction.equations_in(parsed) {
@@ -61,8 +73,12 @@ export fn read(source: [u8]) -> Mechanism fails Unreadable {
     }
   }
 
-  claim if succeeds {
-    every one in result.reactions { one.is_judged_rightly(result.species) }
+  // A reaction is completed whenever it can be, by just the species and signs that the text lists.
+  claim if succeeds and syntax.parse(source) returns parsed {
+    any listed: List<Listed> {
+      unwritten.stand_for(listed, unwritten.listings_in(parsed), result.species)
+        and every one in result.reactions { one.is_judged_rightly(listed, result.species) }
+    }
   }
 
   claim if succeeds {
@@ -100,7 +116,10 @@ export fn read(source: [u8]) -> Mechanism fails Unreadable {
 
   var known = declared
   written = reaction.written_in(lines, edit known, edit warnings)
+  prove left_out.has_formulas_of(known.species)
+  prove unwritten.stand_for(left_out.listed, unwritten.listings_in(lines), known.species)
   reactions = written.map(one => Reaction.of(one, known.species, left_out))
+  prove every one in reactions { one.is_judged_rightly(left_out.listed, known.species) }
   repeats = duplicates.find(reactions, known.species)
   proof duplicates.reorderings_are_found(
     repeats,

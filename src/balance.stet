@@ -4,13 +4,13 @@ import ./catalog { Species }
 import ./completion
 import ./fraction { Fraction, Ratio }
 import ./side { Side }
-import ./unwritten { Unwritten }
+import ./unwritten { Listed, Unwritten }
 
 pub type Balance = balanced | unbalanced | unchecked | open | completed
 
 pub data AtomCount { element: Text, left: Fraction, right: Fraction }
 
-spec fn atoms_per_molecule(species: [Species], index: Size, element: Str) -> Int {
+pub spec fn atoms_per_molecule(species: [Species], index: Size, element: Str) -> Int {
   one = species.get(index) else return 0
   atoms = one.formula else return 0
   atoms.get(element) else 0
@@ -41,7 +41,13 @@ spec fn is_emission_or_deposition(left: Side, right: Side) -> Bool {
       and every _, amount in left { amount.ratio().top == amount.ratio().bottom })
 }
 
-pub spec fn is_right(balance: Balance, species: [Species], left: Side, right: Side) -> Bool {
+pub spec fn is_right(
+  balance: Balance,
+  listed: [Listed],
+  species: [Species],
+  left: Side,
+  right: Side,
+) -> Bool {
   if has_unspecified(left, species) or has_unspecified(right, species) {
     return balance is :unchecked
   }
@@ -50,9 +56,24 @@ pub spec fn is_right(balance: Balance, species: [Species], left: Side, right: Si
     balance is :balanced
   } else if is_emission_or_deposition(left, right) {
     balance is :open
+  } else if any amounts: Side { completion.completes(amounts, listed, species, left, right) } {
+    balance is :completed
   } else {
     balance is :unbalanced
   }
+}
+
+// Only a completed reaction has unwritten amounts, and they're the ones that complete it.
+pub spec fn are_the_unwritten(
+  amounts: Side,
+  balance: Balance,
+  listed: [Listed],
+  species: [Species],
+  left: Side,
+  right: Side,
+) -> Bool {
+  if balance is not :completed { return amounts.is_empty() }
+  completion.completes(amounts, listed, species, left, right) and completion.are_tidy(amounts)
 }
 
 spec fn AtomCount.is_exact(self, species: [Species], left: Side, right: Side) -> Bool {
@@ -85,6 +106,20 @@ pub spec fn are_the_counts(
     and counts.strictly_sorted((a, b) => a.element < b.element)
 }
 
+// The counts are exact, and an element that has none is conserved.
+pub spec fn cover_every_element(
+  counts: [AtomCount],
+  species: [Species],
+  left: Side,
+  right: Side,
+) -> Bool {
+  every count in counts { count.is_exact(species, left, right) }
+    and every element: Text {
+      counts.any(count => count.element == element) or is_conserved(element, species, left, right)
+    }
+    and counts.strictly_sorted((a, b) => a.element < b.element)
+}
+
 // Returns the verdict, a count for each element in order of its symbol, and the unwritten amounts.
 // An unchecked reaction has no counts, since those of its known species alone would mislead.
 pub fn audit(
@@ -93,19 +128,40 @@ pub fn audit(
   left: Side,
   right: Side,
 ) -> (Balance, List<AtomCount>, Side) {
-  claim is_right(result.0, species, left, right)
+  proved require left_out.has_formulas_of(species)
+  claim is_right(result.0, left_out.listed, species, left, right)
+  claim are_the_unwritten(result.2, result.0, left_out.listed, species, left, right)
   claim are_the_counts(result.1, species, left, right)
 
   counts = count_all(species, left, right) else return (:unchecked, [], Side())
+  prove every count in counts {
+    count.left.ratio().equals(count.right.ratio())
+      == is_conserved(count.element, species, left, right)
+  } by {
+    fraction.comparison_is_exact(
+      count.left,
+      count.right,
+      atoms_in(left.entry_list(), species, count.element),
+      atoms_in(right.entry_list(), species, count.element),
+    )
+  }
+
   if counts.all(count => count.is_even()) { return (:balanced, counts, Side()) }
   if is_open(left, right) { return (:open, counts, Side()) }
 
-  amounts = completion.find(left_out, counts, left, right) else return (:unbalanced, counts, Side())
+  amounts = completion.find(left_out, counts, species, left, right)
+    else return (:unbalanced, counts, Side())
   (:completed, counts, amounts)
 }
 
 // Returns none if a formula is unspecified.
 fn count_all(species: [Species], left: Side, right: Side) -> List<AtomCount>? {
+  claim (result is none) == (has_unspecified(left, species) or has_unspecified(right, species))
+  claim if result is some(counts) {
+    are_the_counts(counts, species, left, right)
+      and cover_every_element(counts, species, left, right)
+  }
+
   var elements = try elements_in(left, species)
   elements.append(try elements_in(right, species))
   elements.sort()
@@ -143,7 +199,6 @@ fn is_open(left: Side, right: Side) -> Bool {
 
 fn AtomCount.of(element: Str, species: [Species], left: Side, right: Side) -> AtomCount {
   claim result.element == element and result.is_exact(species, left, right)
-  claim result.is_even() == is_conserved(element, species, left, right)
 
   AtomCount {
     element,

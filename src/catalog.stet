@@ -110,7 +110,15 @@ pub fn Catalog.declared_in(
   (catalog, mistakes)
 }
 
-pub fn Catalog.find(self, name: Str) -> Size? { @indexes.get(name) }
+pub fn Catalog.find(self, name: Str) -> Size? {
+  claim if result is some(index) {
+    index < @species.size and @species[index].name == name
+  } else {
+    every one in @species { one.name != name }
+  }
+
+  @indexes.get(name)
+}
 
 // The species that were there keep their indexes, and no formula is guessed for one that's added.
 pub spec fn Catalog.extends(self, before: Catalog) -> Bool {

@@ -70,7 +70,7 @@ pub proof fn reduced_form_is_unique(a: Fraction, b: Fraction) {
   a.denominator.equals_by_value(b.denominator)
 }
 
-proof fn denominator_is_smallest(a: Fraction, b: Fraction) {
+pub proof fn denominator_is_smallest(a: Fraction, b: Fraction) {
   require a.is_reduced(), a.ratio().equals(b.ratio())
   claim a.denominator.value() <= b.denominator.value()
 
@@ -88,7 +88,7 @@ pub proof fn sum_is_exact(a: Fraction, b: Fraction, sum: Fraction, x: Ratio, y: 
 }
 
 pub proof fn equality_is_transitive(a: Ratio, b: Ratio, c: Ratio) {
-  require b.bottom > 0, a.equals(b), b.equals(c)
+  require b.bottom != 0, a.equals(b), b.equals(c)
   claim a.equals(c)
 }
 
@@ -148,6 +148,8 @@ pub fn Fraction.parse(text: Str) -> Fraction? {
 
 pub fn Fraction.quotient(top: Integer, bottom: Integer) -> Fraction {
   require not bottom.is_zero()
+  claim result.ratio().equals(Ratio { top: top.value(), bottom: bottom.value() })
+  claim result.is_reduced()
 
   reduce(if bottom.negative { top.neg() } else { top }, bottom.magnitude)
 }

@@ -5,7 +5,7 @@ import ./catalog { Catalog, Species }
 import ./changes
 import ./side { Side, Term }
 import ./syntax { Equation, Line, Parameter, Position }
-import ./unwritten { Unwritten }
+import ./unwritten { Listed, Unwritten }
 import ./warning { Warning }
 
 // An equation whose names have been looked up. `label` is empty if it has none.
@@ -137,20 +137,23 @@ pub spec fn Reaction.keeps_ingredients_of(self, equation: Equation, species: [Sp
   }
 }
 
-pub spec fn Reaction.is_judged_rightly(self, species: [Species]) -> Bool {
-  balance.is_right(@balance, species, @ingredients, @products)
+pub spec fn Reaction.is_judged_rightly(self, listed: [Listed], species: [Species]) -> Bool {
+  balance.is_right(@balance, listed, species, @ingredients, @products)
+    and balance.are_the_unwritten(@unwritten, @balance, listed, species, @ingredients, @products)
     and balance.are_the_counts(@atoms, species, @ingredients, @products)
     and changes.are_the_assistants(@assistants, species, @ingredients, @products)
 }
 
 pub fn Reaction.of(written: Written, species: [Species], left_out: Unwritten) -> Reaction {
+  proved require left_out.has_formulas_of(species)
+
   // A species stays an ingredient whether or not it's on the right too.
   claim every index: Size {
     result.ingredients.has(index) == written.left.any(term => term.species == index)
   }
 
   claim result.is_made_from(written)
-  claim result.is_judged_rightly(species)
+  claim result.is_judged_rightly(left_out.listed, species)
 
   ingredients = side.add_up(written.left)
   products = side.add_up(written.right)

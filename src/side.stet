@@ -73,8 +73,18 @@ pub fn amount_in(side: Side, species: Size) -> Fraction {
 
 // Returns the same amounts, in the order of the species.
 pub fn in_order(side: Side) -> Side {
+  claim every species: Size { result.get(species) == side.get(species) }
+  claim result.keys().strictly_sorted((a, b) => a < b)
+
+  order = side.keys().sorted()
   var sorted = Side()
-  for species in side.keys().sorted() { sorted[species] = side[species] }
+  for at, species in order {
+    invariant sorted.keys() == order[..at]
+    invariant every index, amount in sorted { side.get(index) == amount }
+
+    sorted[species] = side[species]
+  }
+
   sorted
 }
 

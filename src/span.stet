@@ -64,9 +64,21 @@ pub spec fn Blend.makes(self, target: Vector, formulas: [Formula]) -> Bool {
   }
 }
 
+pub spec fn can_be_made(atoms: Formula, formulas: [Formula]) -> Bool {
+  any blend: Blend { blend.makes_formula(atoms, formulas) }
+}
+
+spec fn Blend.makes_formula(self, atoms: Formula, formulas: [Formula]) -> Bool {
+  @scale != 0 and @amounts.size == formulas.size and every element: Text {
+    total_in(@amounts, formulas, element) == @scale * count_in(atoms, element)
+  }
+}
+
 pub spec fn values_of(numbers: [Integer]) -> [Int] { numbers.map(number => number.value()) }
 
 pub fn Span.new() -> Span {
+  claim result.formulas.is_empty()
+
   Span { formulas: [], scale: Integer.from_int(1), elements: [], gauges: [], spares: [] }
 }
 
@@ -109,6 +121,26 @@ pub fn Span.amounts_for(self, target: Vector) -> List<Integer>? {
   })
 
   if is_made { amounts } else { none }
+}
+
+// Returns the places of the formulas that this one is made from, or none if it can't be made.
+pub fn Span.parts_of(self, atoms: Formula) -> List<Size>? {
+  claim (result is not none) == can_be_made(atoms, @formulas)
+
+  target = vector_of(atoms)
+  prove every blend: Blend {
+    blend.makes(target, @formulas) == blend.makes_formula(atoms, @formulas)
+  }
+
+  amounts = try @amounts_for(target)
+  prove Blend { amounts: values_of(amounts), scale: @scale.value() }.makes_formula(atoms, @formulas)
+
+  var parts = List<Size>()
+  for at, amount in amounts {
+    if not amount.is_zero() { parts.push(at) }
+  }
+
+  parts
 }
 
 // Adds a formula that can't be made from the others. This is one step of Bareiss's elimination,
@@ -266,7 +298,7 @@ fn add_up(amounts: [Integer], formulas: [Formula], element: Str) -> Integer {
   total
 }
 
-pub fn vector_of(atoms: Formula) -> Vector {
+fn vector_of(atoms: Formula) -> Vector {
   claim every element: Text { number_in(result, element) == count_in(atoms, element) }
 
   var vector = Vector()

@@ -152,3 +152,28 @@ proof fn absent_element_totals_0(amounts: [Int], formulas: [Formula], element: S
     absent_element_totals_0(amounts, formulas[..formulas.size - 1], element)
   }
 }
+
+proof fn equal_formulas_total_alike(amounts: [Int], a: [Formula], b: [Formula], element: Str) {
+  require a == b
+  claim total_in(amounts, a, element) == total_in(amounts, b, element)
+  decreases a.size
+
+  if a.size > 0 {
+    equal_formulas_total_alike(amounts, a[..a.size - 1], b[..b.size - 1], element)
+  }
+}
+
+// The order in which a formula has its elements makes no difference.
+pub proof fn equal_formulas_make_alike(x: Formula, a: [Formula], y: Formula, b: [Formula]) {
+  require x == y, a == b
+  claim can_be_made(x, a) == can_be_made(y, b)
+
+  prove every blend: Blend { blend.makes_formula(x, a) == blend.makes_formula(y, b) } by {
+    prove every element: Text {
+      total_in(blend.amounts, a, element) == total_in(blend.amounts, b, element)
+        and count_in(x, element) == count_in(y, element)
+    } by {
+      equal_formulas_total_alike(blend.amounts, a, b, element)
+    }
+  }
+}
