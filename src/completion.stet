@@ -156,6 +156,8 @@ fn quotients(listed: [Listed], numerators: [Integer], denominator: Integer) -> S
 
   var amounts = Side()
   for at, one in listed {
+    // A numerator that isn't 0 stays so in lowest terms.
+    invariant every _, amount in amounts { amount.ratio().top != 0 }
     invariant are_listed(amounts, listed[..at])
     invariant are_quotients(amounts, listed[..at], span.values_of(numerators), denominator.value())
 

@@ -149,7 +149,7 @@ pub fn Fraction.parse(text: Str) -> Fraction? {
 pub fn Fraction.quotient(top: Integer, bottom: Integer) -> Fraction {
   require not bottom.is_zero()
   claim result.ratio().equals(Ratio { top: top.value(), bottom: bottom.value() })
-  claim result.is_reduced()
+  claim result.is_reduced() and (result.ratio().top == 0) == (top.value() == 0)
 
   reduce(if bottom.negative { top.neg() } else { top }, bottom.magnitude)
 }
