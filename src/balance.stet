@@ -137,13 +137,6 @@ pub fn audit(
   prove every count in counts {
     count.left.ratio().equals(count.right.ratio())
       == is_conserved(count.element, species, left, right)
-  } by {
-    fraction.comparison_is_exact(
-      count.left,
-      count.right,
-      atoms_in(left.entry_list(), species, count.element),
-      atoms_in(right.entry_list(), species, count.element),
-    )
   }
 
   if counts.all(count => count.is_even()) { return (:balanced, counts, Side()) }

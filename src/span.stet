@@ -127,14 +127,7 @@ pub fn Span.amounts_for(self, target: Vector) -> List<Integer>? {
 pub fn Span.parts_of(self, atoms: Formula) -> List<Size>? {
   claim (result is not none) == can_be_made(atoms, @formulas)
 
-  target = vector_of(atoms)
-  prove every blend: Blend {
-    blend.makes(target, @formulas) == blend.makes_formula(atoms, @formulas)
-  }
-
-  amounts = try @amounts_for(target)
-  prove Blend { amounts: values_of(amounts), scale: @scale.value() }.makes_formula(atoms, @formulas)
-
+  amounts = try @amounts_for(vector_of(atoms))
   var parts = List<Size>()
   for at, amount in amounts {
     if not amount.is_zero() { parts.push(at) }
@@ -290,8 +283,6 @@ fn add_up(amounts: [Integer], formulas: [Formula], element: Str) -> Integer {
 
   var total = Integer.from_int(0)
   for at, atoms in formulas {
-    invariant total.value() == total_in(values_of(amounts), formulas[..at], element)
-
     if atoms.get(element) is some(count) { total = total.add(amounts[at].mul_int(count)) }
   }
 

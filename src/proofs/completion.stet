@@ -125,8 +125,6 @@ proof fn counts_give_loss(
         balance.atoms_in(left.entry_list(), species, element),
         balance.atoms_in(right.entry_list(), species, element),
       )
-    } else {
-      prove balance.is_conserved(element, species, left, right)
     }
   }
 }
@@ -248,7 +246,6 @@ proof fn atoms_are_total(
     prove balance.atoms_per_molecule(species, last.key, element)
       == span.count_in(left_out.span.formulas[own], element)
   } else {
-    prove terms.is_empty()
     span.totals_keep_ratio(shares, 1, shares, 0, left_out.span.formulas, element)
   }
 }
@@ -265,16 +262,6 @@ spec fn blend_of(amounts: Side, listed: [Listed], denominator: Int) -> Blend {
 proof fn difference_balances(top: Int, bottom: Int, left: Ratio, right: Ratio, more: Ratio) {
   require bottom > 0, left.bottom > 0, right.bottom > 0, is_difference(top, bottom, left, right)
   claim left.equals(right.plus(more)) == (more.top * bottom == more.bottom * top)
-
-  gap = left.plus(right.times(-1))
-  prove left.equals(right.plus(more)) == more.equals(gap)
-  if more.equals(gap) {
-    fraction.equality_is_transitive(more, gap, Ratio { top, bottom })
-  }
-
-  if more.equals(Ratio { top, bottom }) {
-    fraction.equality_is_transitive(more, Ratio { top, bottom }, gap)
-  }
 }
 
 proof fn element_balances(
@@ -364,11 +351,6 @@ proof fn making_loss_balances(
     blend.amounts[at] * found.scale == found.amounts[at] * blend.scale
   } by {
     share_is_amount(amounts, one.species)
-    fraction.equality_is_transitive(
-      Ratio { top: share_of(amounts.entry_list(), one.species), bottom: blend.scale },
-      side.ratio_in(amounts, one.species),
-      Ratio { top: found.amounts[at], bottom: denominator.value() * found.scale },
-    )
   }
 
   prove every element: Text { is_conserved_with(amounts, element, species, left, right) } by {
@@ -416,17 +398,11 @@ proof fn same_blend_is_allowed_alike(
     share_is_amount(other, one.species)
     prove quotient.equals(share)
     fraction.equality_is_transitive(quotient, share, side.ratio_in(other, one.species))
-    fraction.equality_is_transitive(
-      side.ratio_in(amounts, one.species),
-      quotient,
-      side.ratio_in(other, one.species),
-    )
   }
 
   prove every index, amount in amounts {
     if are_whole(other) { amount.ratio().bottom == 1 }
   } by {
-    prove amount.ratio().equals(side.ratio_in(other, index))
     fraction.denominator_is_smallest(amount, side.amount_in(other, index))
   }
 }

@@ -56,13 +56,6 @@ proof fn gauge_finds_its_formula(
       1,
       element => number_in(gauge, element) * total_in(amounts, formulas, element),
     )
-  } else {
-    sum_bounds(
-      elements,
-      element => number_in(gauge, element) * total_in(amounts, formulas, element),
-      0,
-      0,
-    )
   }
 }
 
@@ -138,8 +131,6 @@ proof fn readings_make_target(span: Span, readings: [Int], blend: Blend, target:
       span.formulas,
       element,
     )
-    prove total_in(blend.amounts, span.formulas, element)
-      == blend.scale * number_in(target, element)
   }
 }
 
