@@ -7,6 +7,7 @@ import (
 	"math/rand"
 	"reflect"
 	"strconv"
+	"strings"
 	"sync"
 	"testing"
 )
@@ -123,6 +124,27 @@ func TestNumbersAgreeWithGo(t *testing.T) {
 			t.Fatalf("the text was:\n%s", source)
 		}
 	}
+}
+
+// Every listed formula has every element, with counts so large that their products have thousands
+// of bits. The reaction loses just 1/n of the nth formula, so those are its unwritten amounts.
+func TestLongListOfLargeFormulas(t *testing.T) {
+	elements := strings.Fields("H He Li Be B C N O F Ne Na Mg Al Si P S Cl Ar K Ca Sc Ti V Cr Mn Fe Co Ni Cu Zn")
+	random := rand.New(rand.NewSource(1))
+	var source strings.Builder
+	var terms []string
+	var want []Term
+	for i := range elements {
+		fmt.Fprintf(&source, "unwritten +X%d\nspecies X%d = ", i, i)
+		for _, element := range elements {
+			fmt.Fprint(&source, element, random.Int63())
+		}
+		source.WriteString("\n")
+		terms = append(terms, fmt.Sprintf("1/%d X%d", i+1, i))
+		want = append(want, Term{i, big.NewRat(1, int64(i+1))})
+	}
+	source.WriteString(strings.Join(terms, " + ") + " -> ; k = 1")
+	expectPrinted(t, mustRead(t, source.String()).Reactions[0].Unwritten, fmt.Sprint(want))
 }
 
 func TestWarnings(t *testing.T) {
