@@ -88,22 +88,59 @@ whatever its label and rate, and apart from `M` and `hv` on the right. So `OH + 
 table.
 
 There are **warnings** for unbalanced atoms, a duplicate, a missing rate, a label that's used twice,
-and a species that's declared twice or never. If any line can't be read, there's no table, and the
-error has the first mistake of each such line.
+a species that's declared twice or never, and one that's listed twice as unwritten. If any line
+can't be read, there's no table, and the error has the first mistake of each such line.
 
 The **tidy text** differs only in whitespace and in leaving out those marks, and everything stays on
 its line.
 
+## Leaving species out
+```text
+unwritten O2, H2O, +CO2
+```
+An **`unwritten` line** lists species that any reaction may leave out. A name alone may be made or
+used up, one after `+` may only be made, and one after `-` may only be used up. There may be several
+such lines, anywhere, and they all apply to the whole text. They declare nothing, and change nothing
+that a solver gets. `tmp/mechcheck examples/air.mech` has the line above, and prints:
+```text
+examples/air.mech:9:1: warning: atoms don't balance: N 2 -> 1, O 4 -> 2
+E1 (open): +9/10 NO, +1/10 NO2
+D1 (open): -1 HNO3
+R4 (completed): -1 O3, -1 NO, +1 NO2, +1 O2 unwritten
+R5 (completed): -1 OH, +1 HO2, -1 CO, M assists, -1 O2 unwritten, +1 CO2 unwritten
+R6 (unbalanced): -1 NO, +1 NO2, -1 NO3
+```
+A reaction gets the first of these **verdicts** that fits. Only the last has a balance warning, and
+atom counts are always those of what's written.
+1. **Unchecked:** one of its species has no formula.
+2. **Balanced:** every element has the same count on both sides.
+3. **Open:** it's an emission, whose left is empty, or a deposition, whose right is empty and whose
+   left is one species with a total amount of 1. This needs no `unwritten` line.
+4. **Completed:** exact amounts of the listed species, as their signs allow, would balance every
+   element. If every total amount on both sides is whole, those amounts have to be whole too. Go
+   gets them in the reaction's `Unwritten`, positive if made and negative if used up.
+5. **Unbalanced.**
+
+The text is refused if a listed name is `M` or `hv`, is undeclared or declared with `?`, or was
+listed before with a different sign. It's also refused if the name's formula can be made by adding
+and subtracting any amounts of those listed before it, since with both O2 and O3 nobody could say
+which was left out. Listing a name again with the same sign only gets a warning.
+
+**The limit:** a slip that the listed species can explain passes as completed. `NO2 + O3 -> NO`,
+where NO3 was meant, is completed with 2 O2. That's likelier with fractional yields, since the
+unwritten amounts needn't be whole then. A forgotten OH is caught in `HO2 + NO -> NO2`, but in
+`HO2 + NO -> 0.9 NO2 + 0.1 NO3` it passes as 1/5 O2 and 1/2 H2O. So look over the unwritten amounts.
+
 ## What's proved, and what's tested
 The proofs cover every text, for the calls that return. They don't cover the parsing of one line,
-which is only tested: whether it's refused, whether it's a reaction or a `species` line, and that
-all of its names, numbers and formulas are found.
+which is only tested: whether it's refused, which kind of line it is, and that all of its names,
+signs, numbers and formulas are found.
 
 **Proved of the text:**
 - No line is skipped. A line counts as blank only if it has nothing but whitespace before its
   comment. If any lines can't be parsed, the text is refused, and the error names just those lines.
-  Otherwise it's refused only for declaring `M` or `hv`, or giving one name two formulas, and then
-  it always is.
+  Otherwise it's refused only for declaring `M` or `hv`, giving one name two formulas, or listing a
+  name as unwritten against the rules above, and then it always is.
 - One byte order mark at the start of a line is left out before that line is parsed.
 - No comment has any kind of line break, so none hides what an editor shows as the next line.
 - Each amount is exactly what its digits say, and is above 0. Each rate parameter's value is the
@@ -123,6 +160,12 @@ all of its names, numbers and formulas are found.
 - A reaction is unchecked exactly when one of its species has no formula, and then has no atom
   counts. Otherwise it has one exact count for each of its elements, and it's balanced exactly when
   every element has the same total on both sides.
+- Any other reaction is open exactly when it's an emission or a deposition. Failing that, it's
+  completed if any amounts of the listed species would complete it, and unbalanced only if none
+  would.
+- A completed reaction balances exactly, in every element, once its unwritten amounts are written
+  in. They're of listed species, keep to their signs, are whole if they have to be, are never 0, and
+  are in the order of the species. No other reaction has any.
 - A reaction is listed as a duplicate, once, exactly when an earlier one has the same ingredients,
   and the same products apart from `M` and `hv`. It points to the first of those. The order of the
   terms makes no difference.
@@ -130,16 +173,20 @@ all of its names, numbers and formulas are found.
 
 **Only tested:** splitting a line into its parts, the atoms in a formula, the list of elements, that
 a name alone is refused for a count of 1, that no other formula is taken for a nickname, the order
-of the species and of a side, that no unused and undeclared species is listed, the other warnings,
-that no warning is false, all columns and messages, where clashing declarations are reported, the
-tidy text, and all of the Go code. tests/model.tests compares all that's read from generated texts
-with a plain model of the rules, and tests/mistakes.tests puts mistakes in them. The numbers that
-reach Go are compared with Go's own parsers.
+of the species and of a side, that no unused and undeclared species is listed, that a solver gets
+just the same without the `unwritten` lines, the other warnings, that no warning is false, all
+columns and messages, where clashing declarations and bad listings are reported, the tidy text, and
+all of the Go code. tests/model.tests compares all that's read from generated texts with a plain
+model of the rules, tests/completion.tests does that for unwritten species, and tests/mistakes.tests
+puts mistakes in such texts. The numbers that reach Go are compared with Go's own parsers.
 
-**Checked at run time:** the indexes and sizes that aren't proved safe. If such a check failed,
-`Read` would return an error.
+**Checked at run time:** the indexes and sizes that aren't proved safe, and two facts of the
+elimination that runs for each listed species: it finds a pivot, and its divisions are exact. If
+such a check failed, `Read` would return an error.
 
 mechcheck takes about 0.05 s for 500 reactions of eight terms each, and 2 s and 300 MB for 20,000.
 Very long numbers are much slower: one amount of 100,000 digits takes 5 s, and one of 300,000 takes
-a minute. A reaction with 2,000 different denominators takes 9 s. `Read` has no limits and can't be
-canceled, so if a text comes from strangers, limit its size and the length of its lines.
+a minute. A reaction with 2,000 different denominators takes 9 s. A few unwritten species add
+little, but the longest possible list, of 119 with every element in each, takes up to 20 s. `Read`
+has no limits and can't be canceled, so if a text comes from strangers, limit its size and the
+length of its lines.

@@ -143,6 +143,11 @@ test "unwritten amounts stay out of the table and the duplicates" {
   expect oxygen.map(change => change.reaction) == [1]
 }
 
+test "the slips that README.md gives as the limit pass as completed" {
+  expect verdicts(read_lines([air, "NO2 + O3 -> NO", "HO2 + NO -> 0.9 NO2 + 0.1 NO3"]))
+    == ["completed, 2 O2", "completed, 0.2 O2, 0.5 H2O"]
+}
+
 test "a label named unwritten lists nothing" {
   found = read_lines(["unwritten: O + O -> O2", "O3 + NO -> NO2"])
   expect found.reactions[0].label == "unwritten"
