@@ -192,6 +192,7 @@ fn is_open(left: Side, right: Side) -> Bool {
 
 fn AtomCount.of(element: Str, species: [Species], left: Side, right: Side) -> AtomCount {
   claim result.element == element and result.is_exact(species, left, right)
+  claim result.is_even() == is_conserved(element, species, left, right)
 
   AtomCount {
     element,
