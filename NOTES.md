@@ -1,9 +1,9 @@
 # Notes
 
 ## Open questions about the spec
-- **Should `M` and `hv` count when a reaction is judged open, or its amounts whole?** They do, as the
-  ticket's words have it. So `HNO3 + M ->` isn't a deposition, `hv -> NO` isn't an emission, and a
-  reaction with `0.5 M` may be completed with fractions.
+- **Should `M` and `hv` count when a reaction is judged open, or its amounts whole?** They do, as
+  the ticket's words have it. So `HNO3 + M ->` isn't a deposition, `hv -> NO` isn't an emission, and
+  a reaction with `0.5 M` may be completed with fractions.
 
 ## Rules that must always hold
 1. My yields are never rounded: the table has exactly what I wrote, added up for each species.
@@ -40,8 +40,8 @@
   These are only reported once every line parses.
 - Mistakes in `unwritten` lines are reported together with those, in the order of the text. A name
   that's listed again is compared with its first listing, even if that one was refused.
-- A line that begins with the word `unwritten` is a list, unless the word is its label. So a reaction
-  whose first term is a species of that name needs a label or an amount, as with `species`.
+- A line that begins with the word `unwritten` is a list, unless the word is its label. So a
+  reaction whose first term is a species of that name needs a label or an amount, as with `species`.
 - An emission or a deposition is open even if the listed species could complete it, as in `O2 ->`.
 - An assistant is what README.md says. One with no formula makes its reaction unchecked, even though
   its atoms would cancel. `M` and `hv` don't, since they count as having no atoms.
@@ -59,4 +59,5 @@
   That goes for a second one at the start of a line too.
 - A comment can't have another kind of line break, such as a form feed or U+2028, since it would
   hide what an editor shows as the next line.
-- The tidy text lines up the equations and rates of neighboring reactions, apart from very long ones.
+- The tidy text lines up the equations and rates of neighboring reactions, apart from very long
+  ones.
