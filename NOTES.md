@@ -1,9 +1,12 @@
 # Notes
 
 ## Open questions about the spec
-- **Should `M` and `hv` count when a reaction is judged open, or its amounts whole?** They do, as
-  the ticket's words have it. So `HNO3 + M ->` isn't a deposition, `hv -> NO` isn't an emission, and
-  a reaction with `0.5 M` may be completed with fractions.
+- **How should an amount be written if no decimal is exactly equal to it, such as 1/3?** The ticket
+  asks for plain decimals, but rounding would break rules 1 and 7. So it's a fraction in lowest
+  terms, in the tidy text and in mechcheck, and `2/6` becomes `1/3`.
+- **May the tidy text keep the 1 in `1 species -> X` and `1 unwritten -> X`?** The ticket leaves out
+  an amount of 1, but the line would then no longer be a reaction, which breaks rule 7. So it's
+  written as `1`, just where a name that's one of those two words would begin the line.
 
 ## Rules that must always hold
 1. My yields are never rounded: the table has exactly what I wrote, added up for each species.
@@ -24,6 +27,8 @@
     warning.
 12. Saying what's unwritten never changes what my solver gets: the species, ingredients, products,
     assistants, table and duplicates are the same without it.
+13. Equal amounts look alike in the tidy text, however I typed them.
+14. Tidying a tidy text changes nothing.
 
 ## Other rules
 - The syntax is the one in README.md. It has no negative yields, ions or rate expressions, and they
@@ -43,6 +48,8 @@
 - A line that begins with the word `unwritten` is a list, unless the word is its label. So a
   reaction whose first term is a species of that name needs a label or an amount, as with `species`.
 - An emission or a deposition is open even if the listed species could complete it, as in `O2 ->`.
+- `M` and `hv` count when a reaction is judged open, or its amounts whole. So `HNO3 + M ->` isn't a
+  deposition, `hv -> NO` isn't an emission, and one with `0.5 M` may be completed with fractions.
 - An assistant is what README.md says. One with no formula makes its reaction unchecked, even though
   its atoms would cancel. `M` and `hv` don't, since they count as having no atoms.
 - An unchecked reaction has no atom counts.
@@ -60,4 +67,4 @@
 - A comment can't have another kind of line break, such as a form feed or U+2028, since it would
   hide what an editor shows as the next line.
 - The tidy text lines up the equations and rates of neighboring reactions, apart from very long
-  ones.
+  ones. It goes by their widths as it writes them, and not as they were typed.
