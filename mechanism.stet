@@ -21,7 +21,7 @@ pub data Mechanism {
   duplicates: List<Duplicate>,
   // In the order of their positions.
   warnings: List<Warning>,
-  // The text with even spacing, on the same lines.
+  // The text with even spacing and its amounts in one style, on the same lines.
   tidy: Text,
 }
 

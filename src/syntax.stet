@@ -212,6 +212,11 @@ fn wrong_line_end(text: Str, offset: Size, spelling: Str) -> ParseError {
   scan.new(text).error_at(offset, "a line has to end in LF or CR LF, and not in {spelling}")
 }
 
+// Whether its first word is one that `Parser.statement` takes for a keyword, unless it's a label.
+pub fn begins_with_keyword(code: Str) -> Bool {
+  code[..code.skip(0, name_bytes)] is "species" | "unwritten"
+}
+
 // Reads one line, without its comment.
 type Parser { scanner: Scanner, line: Int }
 

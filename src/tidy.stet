@@ -1,6 +1,7 @@
-// Rewrites a mechanism with even spacing. Only whitespace changes, so numbers keep their
-// significant figures, and everything stays on the line that its warnings name.
+// Rewrites a mechanism with even spacing, and with its amounts in one style. Rate parameters keep
+// their significant figures, and everything stays on the line that its warnings name.
 
+import ./fraction { Fraction }
 import ./syntax { Declaration, Equation, Line, Listing, Term }
 
 // A longer label or equation sticks out, rather than push all of its neighbors to the right.
@@ -67,15 +68,15 @@ fn label_text(equation: Equation) -> Text {
 }
 
 fn equation_text(equation: Equation) -> Text {
-  "{side_text(equation.left)} -> {side_text(equation.right)}".trim()
+  text = "{side_text(equation.left)} -> {side_text(equation.right)}".trim()
+
+  // Without its amount of 1, a species that's named like a keyword would begin another kind of
+  // line.
+  if equation.label is none and syntax.begins_with_keyword(text) { "1 {text}" } else { text }
 }
 
-fn side_text(terms: [Term]) -> Text {
-  terms
-    .map(term => if term.written.is_empty() {
-      "{term.name.text}"
-    } else {
-      "{term.written} {term.name.text}"
-    })
-    .join(" + ")
+fn side_text(terms: [Term]) -> Text { terms.map(term_text).join(" + ") }
+
+fn term_text(term: Term) -> Text {
+  if term.amount == Fraction.of(1) { term.name.text } else { "{term.amount} {term.name.text}" }
 }

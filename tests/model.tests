@@ -244,14 +244,25 @@ fn expect_nothing_counted_twice(found: Mechanism) {
 
 fn single_spaced(text: Str) -> Text { text.words().list().join(" ") }
 
+// The line as it's tidied, apart from its comment and its padding.
 fn evenly_spaced(line: Line) -> Text {
-  single_spaced(Line { ..line, gap: :space }.code()).replace(" :", ":").replace(" ,", ",")
+  var code = Line { ..line, gap: :space }.code()
+  for amount in Amount.all.filter(one => one != :implied) {
+    tidy = if amount.twelfths == 12 { "" } else { spelled(amount.twelfths) }
+
+    // An amount is followed by a name, and a rate parameter that's spelled alike isn't.
+    for name in Substance.all.map(one => one.spelling) {
+      code = code.replace(" {amount.spelling} {name} ", " {tidy} {name} ")
+    }
+  }
+
+  single_spaced(code).replace(" :", ":").replace(" ,", ",")
 }
 
 fn expect_faithful_tidy(source: Str) {
   found = mechanism.read(source) catch _ { return }
   again = mechanism.read(found.tidy)
-  expect without_blanks(found.tidy) == without_blanks(source)
+  expect without_blanks_or_amounts(found.tidy) == without_blanks_or_amounts(source)
   expect comments_in(found.tidy) == comments_in(source)
   expect again.tidy == found.tidy
   expect (again.species, again.changes, again.duplicates)
@@ -266,8 +277,21 @@ fn expect_faithful_tidy(source: Str) {
 
 fn comments_in(text: Str) -> List<Str?> { text.lines().map(line => line.cut('#').1?.trim_end()) }
 
-fn without_blanks(text: Str) -> List<Text> {
-  text.lines().map(line => line.words().list().join(""))
+fn without_blanks_or_amounts(text: Str) -> List<Text> {
+  text.lines().map(line => without_amounts(line.words().list().join("")))
+}
+
+// A reaction's terms come between its label and its rate or comment. The line has no blanks.
+fn without_amounts(line: Str) -> Text {
+  code = line.cut('#').0.cut(';').0
+  (start, right) = code.cut_text("->")
+  products = right else return line
+  left = start.cut(':').1 else start
+  "{start[..start.size - left.size]}{names_in(left)}->{names_in(products)}{line[code.size..]}"
+}
+
+fn names_in(side: Str) -> Text {
+  side.split('+').map(term => "{term[term.skip(0, ascii_set("0123456789./"))..]}").join("+")
 }
 
 fn line_of(statement: drafts.Statement) -> Line {
@@ -326,7 +350,11 @@ const pieces: List<Text> = [
 ]
 
 test "any text near a good one that can be read is tidied faithfully" {
-  source = "species X=O2,Y=?,NO #a\nR1:2X+M->.5Y+1/3E+NO;k=1e-3,n=2#b\n->X\nunwritten+X,NO#c\n"
+  source = each(
+    "species X=O2,Y=?,NO #a\nR1:2X+M->.5Y+1/3E+NO;k=1e-3,n=2#b\n->X\nunwritten+X,NO#c\n",
+    "1.0species+1unwritten->2/6X;k=1.0\n01unwritten->1 E1+1/8Y\n1:1species->1.(X)\n",
+  )
+
   at = each(0..source.size)
   for piece in pieces {
     expect_faithful_tidy(source[..at] + piece + source[at..])

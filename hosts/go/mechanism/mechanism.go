@@ -16,7 +16,7 @@ type Mechanism struct {
 	Changes    []Change    // The sparse table, in order of reaction and then of species.
 	Duplicates []Duplicate // A duplicate is still in Reactions and Changes.
 	Warnings   []Warning   // In the order of their positions.
-	Tidy       string      // The text with even spacing, on the same lines.
+	Tidy       string      // The text with even spacing and its amounts in one style, on the same lines.
 }
 
 // A Position counts from 1. Its column counts bytes.
