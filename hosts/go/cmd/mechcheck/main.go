@@ -96,7 +96,19 @@ func table(m *mechanism.Mechanism) string {
 
 func signed(amount *big.Rat) string {
 	if amount.Sign() > 0 {
-		return "+" + amount.RatString()
+		return "+" + plain(amount)
 	}
-	return amount.RatString()
+	return plain(amount)
+}
+
+// plain writes an amount as the tidy text does: a decimal if one is exact, as in 0.35, and otherwise
+// a quotient, as in 1/3.
+func plain(amount *big.Rat) string {
+	// A denominator of only twos and fives has fewer of each than it has bits.
+	places := amount.Denom().BitLen()
+	scale := new(big.Int).Exp(big.NewInt(10), big.NewInt(int64(places)), nil)
+	if scale.Mod(scale, amount.Denom()).Sign() != 0 {
+		return amount.RatString()
+	}
+	return strings.TrimSuffix(strings.TrimRight(amount.FloatString(places), "0"), ".")
 }

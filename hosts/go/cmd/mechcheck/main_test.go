@@ -2,10 +2,14 @@ package main
 
 import (
 	"fmt"
+	"math/big"
 	"os"
 	"path/filepath"
+	"regexp"
 	"strings"
 	"testing"
+
+	"mechanism-reader/mechanism"
 )
 
 // expectRun runs mechcheck with some flags on a file that holds source. FILE stands for its path.
@@ -28,7 +32,7 @@ func TestExample(t *testing.T) {
 	if err != nil {
 		t.Fatal(err)
 	}
-	expectRun(t, string(source), nil, 0, `J1 (balanced): +1/10 O, +1 O2, -1 O3, +9/10 O(1D), hv assists
+	expectRun(t, string(source), nil, 0, `J1 (balanced): +0.1 O, +1 O2, -1 O3, +0.9 O(1D), hv assists
 R1 (balanced): -1 O, -1 O2, +1 O3, M assists
 R2 (balanced): +1 O, -1 O(1D), N2 assists
 R3 (balanced): +1 O2, -1 O3, -1 NO, +1 NO2
@@ -45,12 +49,80 @@ func TestUnwrittenExample(t *testing.T) {
 	if err != nil {
 		t.Fatal(err)
 	}
-	expectRun(t, string(source), nil, 0, `E1 (open): +9/10 NO, +1/10 NO2
+	expectRun(t, string(source), nil, 0, `E1 (open): +0.9 NO, +0.1 NO2
 D1 (open): -1 HNO3
 R4 (completed): -1 O3, -1 NO, +1 NO2, +1 O2 unwritten
 R5 (completed): -1 OH, +1 HO2, -1 CO, M assists, -1 O2 unwritten, +1 CO2 unwritten
 R6 (unbalanced): -1 NO, +1 NO2, -1 NO3
 `, "FILE:9:1: warning: atoms don't balance: N 2 -> 1, O 4 -> 2\n")
+}
+
+func TestAmountsArePlainDecimals(t *testing.T) {
+	const source = `species O, O2, NO, NO2, NO3
+unwritten O2
+J7: NO3 + hv -> 0.890 NO2 + .89 O + 11/100 NO ; j = 0.2
+R1: O2 -> 3/4 O2 + 1/2 O ; k = 1
+`
+	expectRun(t, source, nil, 0, `J7 (completed): +0.89 O, +0.11 NO, +0.89 NO2, -1 NO3, hv assists, +0.11 O2 unwritten
+R1 (balanced): +0.5 O, -0.25 O2
+`, "")
+
+	m, err := mechanism.Read([]byte(source))
+	if err != nil {
+		t.Fatal(err)
+	}
+	if net := m.Changes[0].Net.RatString(); net != "89/100" {
+		t.Errorf("J7's net change in O is %s", net)
+	}
+}
+
+func TestAmountsAreNeverRounded(t *testing.T) {
+	expectRun(t, "species O, O2, O3\nunwritten O3\nR1: 2/6 O2 -> 100.0 O ; k = 1\nR2: O3 -> 1/2 O2 ; k = 1", nil, 0,
+		"R1 (completed): +100 O, -1/3 O2, -298/9 O3 unwritten\nR2 (completed): +0.5 O2, -1 O3, +2/3 O3 unwritten\n", "")
+}
+
+// Go writes the table's amounts and the library writes the tidy text's, so this keeps them in one
+// style. Each denominator is made of twos, fives and a rest, and has a decimal if the rest is 1.
+func TestTableAndTidyTextAgree(t *testing.T) {
+	decimal := regexp.MustCompile(`^(0|[1-9][0-9]*)(\.[0-9]*[1-9])?$`)
+	powers := []int64{0, 1, 2, 3, 27, 28, 63, 64, 65, 300}
+	for _, top := range []string{"7", "1000", "1" + strings.Repeat("0", 70) + "3"} {
+		for _, rest := range []int64{1, 3, 9999999967} {
+			for _, twos := range powers {
+				for _, fives := range powers {
+					bottom := new(big.Int).Exp(big.NewInt(5), big.NewInt(fives), nil)
+					bottom.Mul(bottom, big.NewInt(rest)).Lsh(bottom, uint(twos))
+					typed := top + "/" + bottom.String()
+					m, err := mechanism.Read([]byte(fmt.Sprintf("R: %s A -> %[1]s B", typed)))
+					if err != nil {
+						t.Fatal(err)
+					}
+
+					amount, _ := new(big.Rat).SetString(typed)
+					text := plain(amount)
+					if back, ok := new(big.Rat).SetString(text); !ok || back.Cmp(amount) != 0 {
+						t.Fatalf("%s became %s, which is another number", typed, text)
+					}
+					if rest == 1 && !decimal.MatchString(text) || rest != 1 && text != amount.RatString() {
+						t.Fatalf("%s became %s, which isn't in the style", typed, text)
+					}
+					expectText(t, table(m), fmt.Sprintf("R (unchecked): -%s A, +%[1]s B\n", text))
+					if text == "1" {
+						expectText(t, m.Tidy, "R: A -> B\n")
+					} else {
+						expectText(t, m.Tidy, fmt.Sprintf("R: %s A -> %[1]s B\n", text))
+					}
+				}
+			}
+		}
+	}
+}
+
+func expectText(t *testing.T, got, want string) {
+	t.Helper()
+	if got != want {
+		t.Fatalf("got  %q\nwant %q", got, want)
+	}
 }
 
 func TestTidy(t *testing.T) {
