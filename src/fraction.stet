@@ -103,6 +103,7 @@ pub proof fn comparison_is_exact(a: Fraction, b: Fraction, x: Ratio, y: Ratio) {
 
 pub fn Fraction.of(whole: Int) -> Fraction {
   claim result.ratio() == Ratio { top: whole, bottom: 1 }
+  claim result.is_reduced() by { weights_show_reduced(result, Weights { top: 0, bottom: 1 }) }
 
   Fraction { numerator: Integer.from_int(whole), denominator: Nat.from_u64(1) }
 }
@@ -134,6 +135,7 @@ pub spec fn Fraction.is_spelled(self, text: [u8]) -> Bool {
 // Reads a number with no sign, such as 2, 0.35, .5 or 1/3.
 pub fn Fraction.parse(text: Str) -> Fraction? {
   claim if result is some(number) { number.is_spelled(text) } else { value_of(text) is none }
+  claim if result is some(number) { number.is_reduced() }
 
   if text.cut('/') is (top, some(bottom)) {
     denominator = try parse_digits(bottom)

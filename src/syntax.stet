@@ -4,7 +4,7 @@ import decimal
 import scan { ParseError, Scanner }
 import ./catalog
 import ./formula { Formula }
-import ./fraction { Fraction }
+import ./fraction { Fraction, Ratio }
 
 // Lines and columns count from 1, and a column counts bytes, as in Go's own tools.
 pub data Position { line: Int, column: Int }
@@ -53,9 +53,17 @@ pub type Statement =
 // `comment` is what followed the `#`.
 pub data Line { statement: Statement, comment: Str? }
 
-// An amount is exactly what its digits say, or 1 if it has none, and is above 0.
-spec fn Term.has_its_amount(self) -> Bool {
-  @amount.ratio().top > 0 and @amount.is_spelled(if @written.is_empty() { "1" } else { @written })
+// What its digits say, or 1 if it has none.
+pub spec fn Term.typed_value(self) -> Ratio? {
+  fraction.value_of(if @written.is_empty() { "1" } else { @written })
+}
+
+// An amount is exactly what was typed, in lowest terms, and is above 0.
+pub spec fn Term.has_its_amount(self) -> Bool {
+  @amount.ratio().top > 0
+    and @amount.is_reduced()
+    and @typed_value() is some(value)
+    and @amount.is_exactly(value)
 }
 
 // A parameter's value is the float that's nearest to its digits.

@@ -80,3 +80,16 @@ fn side_text(terms: [Term]) -> Text { terms.map(term_text).join(" + ") }
 fn term_text(term: Term) -> Text {
   if term.amount == Fraction.of(1) { term.name.text } else { "{term.amount} {term.name.text}" }
 }
+
+// However their amounts were typed, two terms of one species look alike if those are equal.
+pub proof fn equal_amounts_look_alike(a: Term, b: Term) {
+  require a.has_its_amount(), b.has_its_amount(), a.name.text == b.name.text
+  require a.typed_value() is some(x) and b.typed_value() is some(y) and x.equals(y)
+  claim term_text(a) == term_text(b)
+
+  if a.typed_value() is some(x) and b.typed_value() is some(y) {
+    fraction.comparison_is_exact(a.amount, b.amount, x, y)
+  }
+
+  fraction.reduced_form_is_unique(a.amount, b.amount)
+}
