@@ -1,5 +1,7 @@
 // Exact fractions of any size, so that no yield is rounded and no sum overflows.
 
+part proofs/fraction
+
 import big { Integer, Nat }
 import system
 
@@ -9,14 +11,33 @@ pub data Fraction { numerator: Integer, denominator: Nat } where not denominator
 Fraction is Shown {
   // Writes a decimal if one is exact, as in 0.35, and otherwise a quotient, as in 1/3.
   fn text(self) -> Text {
+    // Nothing is rounded.
+    claim if not @numerator.negative { @is_spelled(result) }
+
+    proof quotient_is_read_back(@numerator.magnitude.value(), @denominator.value())
+
     // A denominator of only twos and fives has fewer of each than it has bits.
     places = @denominator.bit_length()
     scaled = divide(@numerator.magnitude.mul(power_of_ten(places)), @denominator)
     if not scaled.remainder.is_zero() { return "{@numerator}/{@denominator}" }
 
     digits = scaled.quotient.decimal().pad_start(places + 1, '0')
+    proof padding_keeps_value(scaled.quotient.value(), places + 1)
+    spec whole = digits.bytes[..digits.size - places]
+    spec var kept = digits.bytes[digits.size - places..]
+    prove whole + kept == digits.bytes
+
     var text = "{digits[..digits.size - places]}.{digits[digits.size - places..]}"
-    while text.ends_with("0") { _ = text.pop() }
+    while text.ends_with("0") {
+      invariant text.bytes == whole + ['.'] + kept
+      invariant @has_digits(whole, kept)
+
+      proof last_zero_is_idle(self, whole, kept)
+      _ = text.pop()
+      spec kept = kept[..kept.size - 1]
+    }
+
+    proof decimal_is_read_back(whole, kept)
     "{if @numerator.negative { "-" } else { "" }}{text.trim_suffix(".")}"
   }
 }

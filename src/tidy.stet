@@ -78,7 +78,31 @@ fn equation_text(equation: Equation) -> Text {
 fn side_text(terms: [Term]) -> Text { terms.map(term_text).join(" + ") }
 
 fn term_text(term: Term) -> Text {
-  if term.amount == Fraction.of(1) { term.name.text } else { "{term.amount} {term.name.text}" }
+  // The name stands alone for an amount of 1, and otherwise follows just the number that was typed.
+  claim if term.has_its_amount() and term.typed_value() is some(typed) {
+    if typed.top == typed.bottom {
+      result == term.name.text
+    } else {
+      result.bytes.cut(' ') is (number, some(name))
+        and name == term.name.text
+        and fraction.value_of(number) is some(shown)
+        and shown.equals(typed)
+    }
+  }
+
+  one = Fraction.of(1)
+  prove if term.amount.is_reduced() and term.amount.ratio().equals(one.ratio()) {
+    term.amount == one
+  } by {
+    fraction.reduced_form_is_unique(term.amount, one)
+  }
+
+  if term.amount == one { return term.name.text }
+
+  amount = "{term.amount}"
+  proof fraction.number_has_no_space(amount.bytes)
+  proof cut_join(amount.bytes, ' ', term.name.text.bytes)
+  "{amount} {term.name.text}"
 }
 
 // However their amounts were typed, two terms of one species look alike if those are equal.
