@@ -79,6 +79,13 @@ proof fn weights_show_reduced(fraction: Fraction, weights: Weights) {
   claim fraction.is_reduced()
 }
 
+pub proof fn whole_is_reduced(fraction: Fraction) {
+  require fraction.ratio().bottom == 1
+  claim fraction.is_reduced()
+
+  weights_show_reduced(fraction, Weights { top: 0, bottom: 1 })
+}
+
 // A number has only one form in lowest terms.
 pub proof fn reduced_form_is_unique(a: Fraction, b: Fraction) {
   require a.is_reduced(), b.is_reduced(), a.ratio().equals(b.ratio())
@@ -124,7 +131,6 @@ pub proof fn comparison_is_exact(a: Fraction, b: Fraction, x: Ratio, y: Ratio) {
 
 pub fn Fraction.of(whole: Int) -> Fraction {
   claim result.ratio() == Ratio { top: whole, bottom: 1 }
-  claim result.is_reduced() by { weights_show_reduced(result, Weights { top: 0, bottom: 1 }) }
 
   Fraction { numerator: Integer.from_int(whole), denominator: Nat.from_u64(1) }
 }

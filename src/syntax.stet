@@ -327,7 +327,9 @@ fn Parser.term(edit self) -> Term {
 
   written = @scanner.eat_word(amount_bytes)
   if written.is_empty() {
-    return Term { name: @name(), written, amount: Fraction.of(1) }
+    one = Fraction.of(1)
+    proof fraction.whole_is_reduced(one)
+    return Term { name: @name(), written, amount: one }
   }
 
   start = @scanner.offset() - written.size
