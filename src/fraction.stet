@@ -29,6 +29,7 @@ Fraction is Shown {
 
     var text = "{digits[..digits.size - places]}.{digits[digits.size - places..]}"
     while text.ends_with("0") {
+      // The digits that are left still stand for the same number.
       invariant text.bytes == whole + ['.'] + kept
       invariant @has_digits(whole, kept)
 

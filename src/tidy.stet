@@ -98,12 +98,7 @@ fn term_text(term: Term) -> Text {
     fraction.reduced_form_is_unique(term.amount, one)
   }
 
-  if term.amount == one { return term.name.text }
-
-  amount = "{term.amount}"
-  proof fraction.number_has_no_space(amount.bytes)
-  proof cut_join(amount.bytes, ' ', term.name.text.bytes)
-  "{amount} {term.name.text}"
+  if term.amount == one { term.name.text } else { "{term.amount} {term.name.text}" }
 }
 
 // However their amounts were typed, two terms of one species look alike if those are equal.
@@ -111,10 +106,6 @@ pub proof fn equal_amounts_look_alike(a: Term, b: Term) {
   require a.has_its_amount(), b.has_its_amount(), a.name.text == b.name.text
   require a.typed_value() is some(x) and b.typed_value() is some(y) and x.equals(y)
   claim term_text(a) == term_text(b)
-
-  if a.typed_value() is some(x) and b.typed_value() is some(y) {
-    fraction.comparison_is_exact(a.amount, b.amount, x, y)
-  }
 
   fraction.reduced_form_is_unique(a.amount, b.amount)
 }

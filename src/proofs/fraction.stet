@@ -12,20 +12,12 @@ spec fn Fraction.has_digits(self, whole: [u8], places: [u8]) -> Bool {
 proof fn quotient_is_read_back(top: Int, bottom: Int) {
   require top >= 0, bottom > 0
   claim value_of(decimal(top) + ['/'] + decimal(bottom)) == Ratio { top, bottom }
-
-  decimal_back(top)
-  decimal_back(bottom)
-  cut_join(decimal(top), '/', decimal(bottom))
 }
 
 proof fn decimal_is_read_back(whole: [u8], places: [u8]) {
   require are_digits(whole + places)
   claim value_of(if places.is_empty() { whole } else { whole + ['.'] + places })
     == Ratio { top: value_of_digits(whole + places, 10), bottom: big.power(10, places.size) }
-
-  cut_join(whole, '.', places)
-  cut_join(whole, '/', [])
-  cut_join(whole + ['.'] + places, '/', [])
 }
 
 proof fn padding_keeps_value(number: Int, width: Int) {
@@ -33,7 +25,6 @@ proof fn padding_keeps_value(number: Int, width: Int) {
   claim are_digits(decimal(number).pad_start(width, '0'))
   claim value_of_digits(decimal(number).pad_start(width, '0'), 10) == number
 
-  decimal_back(number)
   first_zeros_are_idle(repeated_byte('0', width - decimal(number).char_count()), decimal(number))
 }
 
@@ -52,13 +43,4 @@ proof fn first_zeros_are_idle(zeros: [u8], digits: [u8]) {
 proof fn last_zero_is_idle(number: Fraction, whole: [u8], places: [u8]) {
   require whole.size > 0, places.last() == '0', number.has_digits(whole, places)
   claim number.has_digits(whole, places[..places.size - 1])
-
-  prove (whole + places)[..whole.size + places.size - 1] == whole + places[..places.size - 1]
-}
-
-pub proof fn number_has_no_space(text: [u8]) {
-  claim if value_of(text) is not none { not text.has(' ') }
-
-  cut_is(text, '/')
-  cut_is(text, '.')
 }
