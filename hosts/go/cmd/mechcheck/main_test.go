@@ -118,6 +118,14 @@ func TestTableAndTidyTextAgree(t *testing.T) {
 	}
 }
 
+func TestVeryLongAmounts(t *testing.T) {
+	zeros := strings.Repeat("0", 100_000)
+	source := fmt.Sprintf("species A = ?, B = ?\nR: %s1%[1]s.0 A -> 1/4%[1]s B ; k = 1", zeros)
+	expectRun(t, source, nil, 0, fmt.Sprintf("R (unchecked): -1%s A, +0.%[1]s25 B\n", zeros), "")
+	expectRun(t, source, []string{"-tidy"}, 0,
+		fmt.Sprintf("species A = ?, B = ?\nR: 1%s A -> 0.%[1]s25 B ; k = 1\n", zeros), "")
+}
+
 func expectText(t *testing.T, got, want string) {
 	t.Helper()
 	if got != want {
