@@ -16,7 +16,7 @@ tmp/mechcheck examples/ozone.mech
 ```text
 examples/ozone.mech:9:1: warning: atoms don't balance: O 1 -> 3
 examples/ozone.mech:11:1: warning: this is a duplicate of the reaction on line 8
-J1 (balanced): +1/10 O, +1 O2, -1 O3, +9/10 O(1D), hv assists
+J1 (balanced): +0.1 O, +1 O2, -1 O3, +0.9 O(1D), hv assists
 R1 (balanced): -1 O, -1 O2, +1 O3, M assists
 R2 (balanced): +1 O, -1 O(1D), N2 assists
 R3 (balanced): +1 O2, -1 O3, -1 NO, +1 NO2
@@ -91,8 +91,13 @@ There are **warnings** for unbalanced atoms, a duplicate, a missing rate, a labe
 a species that's declared twice or never, and one that's listed twice as unwritten. If any line
 can't be read, there's no table, and the error has the first mistake of each such line.
 
-The **tidy text** differs only in whitespace and in leaving out those marks, and everything stays on
-its line.
+The **tidy text** differs only in whitespace, in leaving out those marks, and in how amounts are
+written. Everything stays on its line, and terms keep their order and aren't merged.
+
+It and mechcheck write **amounts** in one style: a plain decimal with no exponent and no spare zeros
+or point, so `1/2`, `.5` and `0.500` all become `0.5`. Nothing is rounded, so an amount with no
+exact decimal is a fraction in lowest terms, and `2/6` becomes `1/3`. The tidy text leaves out an
+amount of 1, unless a reaction's line would then begin with the word `species` or `unwritten`.
 
 ## Leaving species out
 ```text
@@ -104,7 +109,7 @@ such lines, anywhere, and they all apply to the whole text. They declare nothing
 that a solver gets. `tmp/mechcheck examples/air.mech` has the line above, and prints:
 ```text
 examples/air.mech:9:1: warning: atoms don't balance: N 2 -> 1, O 4 -> 2
-E1 (open): +9/10 NO, +1/10 NO2
+E1 (open): +0.9 NO, +0.1 NO2
 D1 (open): -1 HNO3
 R4 (completed): -1 O3, -1 NO, +1 NO2, +1 O2 unwritten
 R5 (completed): -1 OH, +1 HO2, -1 CO, M assists, -1 O2 unwritten, +1 CO2 unwritten
@@ -129,7 +134,7 @@ which was left out. Listing a name again with the same sign only gets a warning.
 **The limit:** a slip that the listed species can explain passes as completed. `NO2 + O3 -> NO`,
 where NO3 was meant, is completed with 2 O2. That's likelier with fractional yields, since the
 unwritten amounts needn't be whole then. A forgotten OH is caught in `HO2 + NO -> NO2`, but in
-`HO2 + NO -> 0.9 NO2 + 0.1 NO3` it passes as 1/5 O2 and 1/2 H2O. So look over the unwritten amounts.
+`HO2 + NO -> 0.9 NO2 + 0.1 NO3` it passes as 0.2 O2 and 0.5 H2O. So look over the unwritten amounts.
 
 ## What's proved, and what's tested
 The proofs cover every text, for the calls that return. They don't cover the parsing of one line,
@@ -171,14 +176,21 @@ signs, numbers and formulas are found.
   terms makes no difference.
 - Each unbalanced reaction and each duplicate has a warning of that kind, at its position.
 
+**Proved of one term in the tidy text:**
+- It's the name alone if the amount is 1, and otherwise a number that's exactly what was typed, a
+  space and the name.
+- Two terms of one species with equal amounts look alike, however they were typed.
+
 **Only tested:** splitting a line into its parts, the atoms in a formula, the list of elements, that
 a name alone is refused for a count of 1, that no other formula is taken for a nickname, the order
 of the species and of a side, that no unused and undeclared species is listed, that a solver gets
 just the same without the `unwritten` lines, the other warnings, that no warning is false, all
-columns and messages, where clashing declarations and bad listings are reported, the tidy text, and
-all of the Go code. tests/model.tests compares all that's read from generated texts with a plain
-model of the rules, tests/completion.tests does that for unwritten species, and tests/mistakes.tests
-puts mistakes in such texts. The numbers that reach Go are compared with Go's own parsers.
+columns and messages, where clashing declarations and bad listings are reported, the style of
+amounts, how the tidy text's lines are put together from their terms, that tidying it again changes
+nothing, and all of the Go code. tests/model.tests compares all that's read from generated texts
+with a plain model of the rules, tests/completion.tests does that for unwritten species, and
+tests/mistakes.tests puts mistakes in such texts. The numbers that reach Go are compared with Go's
+own parsers, and mechcheck's amounts with the tidy text's.
 
 **Checked at run time:** the indexes and sizes that aren't proved safe, and two facts of the
 elimination that runs for each listed species: it finds a pivot, and its divisions are exact. If
