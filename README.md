@@ -137,15 +137,20 @@ unwritten amounts needn't be whole then. A forgotten OH is caught in `HO2 + NO -
 `HO2 + NO -> 0.9 NO2 + 0.1 NO3` it passes as 0.2 O2 and 0.5 H2O. So look over the unwritten amounts.
 
 ## What's proved, and what's tested
-The proofs cover every text, for the calls that return. They don't cover the parsing of one line,
-which is only tested: whether it's refused, which kind of line it is, and that all of its names,
-signs, numbers and formulas are found.
+The proofs hold for every text, though they don't promise that a call finishes. They all rely on
+three jobs that are only tested:
+- **Parsing one line:** whether it's refused, which kind of line it is, and finding its label,
+  sides, names, signs, numbers and formulas.
+- **Reading a formula:** which elements there are, and how many atoms of each it has. The proofs of
+  balance start from those counts.
+- **The Go code,** which copies out the result and prints mechcheck's table.
 
 **Proved of the text:**
 - No line is skipped. A line counts as blank only if it has nothing but whitespace before its
-  comment. If any lines can't be parsed, the text is refused, and the error names just those lines.
-  Otherwise it's refused only for declaring `M` or `hv`, giving one name two formulas, or listing a
-  name as unwritten against the rules above, and then it always is.
+  comment.
+- If any lines can't be parsed, the text is refused, and the error names just those lines.
+- If every line parses, the text is refused exactly when it declares `M` or `hv`, gives one name two
+  formulas, or lists a name as unwritten against the rules above.
 - One byte order mark at the start of a line is left out before that line is parsed.
 - No comment has any kind of line break, so none hides what an editor shows as the next line.
 - Each amount is exactly what its digits say, and is above 0. Each rate parameter's value is the
@@ -155,46 +160,47 @@ signs, numbers and formulas are found.
 - It has every reaction that was parsed and no other, in order, with its line, label and rate.
 - No name is listed twice among the species, and each has the formula that it was declared with. An
   undeclared one has none, apart from `M` and `hv`, which have no atoms.
-- No species has deuterium or phosphorus unless its formula was written after an `=`. Finding the
-  `=` on its line is only tested.
+- No species has deuterium or phosphorus unless its formula was written after an `=`.
 - A reaction's ingredients and products are exactly the sums of its terms, and every species on the
   left is an ingredient, even if it's on the right too.
-- The table has one entry for each species, other than a third body or a photon, whose amount a
-  reaction changes, and no other entries. Each loss, gain and net change is exact. The reaction's
-  other species are its assistants.
-- A reaction is unchecked exactly when one of its species has no formula, and then has no atom
-  counts. Otherwise it has one exact count for each of its elements, and it's balanced exactly when
-  every element has the same total on both sides.
-- Any other reaction is open exactly when it's an emission or a deposition. Failing that, it's
-  completed if any amounts of the listed species would complete it, and unbalanced only if none
-  would.
+- The table has one entry for each species, other than `M` and `hv`, whose amount a reaction
+  changes, and no other entries. Each loss, gain and net change is exact. The reaction's other
+  species are its assistants.
+- Each reaction gets the first of the five verdicts above that fits it. So it's never called
+  balanced if an element's totals differ, or unbalanced if it could be completed.
+- An unchecked reaction has no atom counts. Any other has exact counts for each of its elements.
 - A completed reaction balances exactly, in every element, once its unwritten amounts are written
   in. They're of listed species, keep to their signs, are whole if they have to be, are never 0, and
   are in the order of the species. No other reaction has any.
 - A reaction is listed as a duplicate, once, exactly when an earlier one has the same ingredients,
   and the same products apart from `M` and `hv`. It points to the first of those. The order of the
   terms makes no difference.
-- Each unbalanced reaction and each duplicate has a warning of that kind, at its position.
+- Each unbalanced reaction and each duplicate has a warning of that kind, on its line.
 
-**Proved of one term in the tidy text:**
-- It's the name alone if the amount is 1, and otherwise a number that's exactly what was typed, a
-  space and the name.
+**Proved of how one term is tidied:**
+- An amount of 1 is left out. Any other is written before the name, with exactly the value that was
+  typed.
 - Two terms of one species with equal amounts look alike, however they were typed.
 
-**Only tested:** splitting a line into its parts, the atoms in a formula, the list of elements, that
-a name alone is refused for a count of 1, that no other formula is taken for a nickname, the order
-of the species and of a side, that no unused and undeclared species is listed, that a solver gets
-just the same without the `unwritten` lines, the other warnings, that no warning is false, all
-columns and messages, where clashing declarations and bad listings are reported, the style of
-amounts, how the tidy text's lines are put together from their terms, that tidying it again changes
-nothing, and all of the Go code. tests/model.tests compares all that's read from generated texts
-with a plain model of the rules, tests/completion.tests does that for unwritten species, and
-tests/mistakes.tests puts mistakes in such texts. The numbers that reach Go are compared with Go's
-own parsers, and mechcheck's amounts with the tidy text's.
+**Also only tested:**
+- The tidy text as a whole: that it means what the original did, keeps its comments, has its amounts
+  in the style above, and doesn't change when it's tidied again. That includes putting the 1 back in
+  `1 species -> X`.
+- The other kinds of warning, and that no warning is false.
+- All columns and messages, and the lines given for clashing declarations and bad `unwritten` names.
+- That a name alone is refused for a count of 1, and that one with no D, P or count of 1 is never
+  taken for a nickname.
+- The order of the species, ingredients and products, and that each species was declared or used.
+- That a solver gets just the same without the `unwritten` lines.
 
-**Checked at run time:** the indexes and sizes that aren't proved safe, and two facts of the
-elimination that runs for each listed species: it finds a pivot, and its divisions are exact. If
-such a check failed, `Read` would return an error.
+tests/model.tests compares all that's read from generated texts with a plain model of the rules,
+tests/completion.tests does that for unwritten species, and tests/mistakes.tests puts mistakes in
+such texts. The numbers that reach Go are compared with Go's own parsers, and mechcheck's amounts
+with the tidy text's.
+
+**Checked at run time:** the indexes and sizes that aren't proved safe, and two steps of the algebra
+that's done for each species listed as unwritten. If such a check failed, `Read` would return an
+error.
 
 mechcheck takes about 0.05 s for 500 reactions of eight terms each, and 2 s and 300 MB for 20,000.
 Very long numbers are much slower: one amount of 100,000 digits takes 5 s, and one of 300,000 takes
