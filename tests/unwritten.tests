@@ -2,7 +2,7 @@
 
 import /mechanism { Mechanism }
 
-const declarations = "species O, O2, O3, OH, HO2, H2O, H2, CO, CO2, CH4, CH3O2, HCHO, NO, NO2, NO3, N2O5, HNO3, RO2 = ?"
+const declarations = "species O, O2, O3, OH, HO2, H2O, H2, CO, CO2, CH4, CH3O2, HCHO, NO, NO2, NO3, N2O5, HNO3, RO2 = ?, ROOH = ?"
 
 const air = "unwritten O2, H2O, +CO2"
 
@@ -135,12 +135,53 @@ test "unwritten amounts stay out of the table and the duplicates" {
 
   expect verdicts(found) == ["completed, 1 O2", "balanced", "completed, 1 O2"]
   expect warnings(found) == [
+    "3:1: this is a likely duplicate of the reaction on line 2",
     "4:1: this is a duplicate of the reaction on line 2",
     "6:11: O2 is already listed as unwritten on line 5",
   ]
 
   oxygen = found.changes.filter(change => found.species[change.species].name == "O2")
   expect oxygen.map(change => change.reaction) == [1]
+}
+
+test "a reaction that's repeated with other unwritten products is a likely duplicate" {
+  reactions: List<Str> = [
+    "O3 + NO -> NO2",
+    "NO + O3 -> O2 + NO2",
+    "O3 + NO -> NO2 + O2",
+    "RO2 + HO2 -> ROOH + O2",
+    "RO2 + HO2 -> ROOH + M",
+    "RO2 + HO2 -> ROOH + 0.5 H2O",
+  ]
+
+  found = read_lines(reactions + [air])
+  expect warnings(found) == [
+    "3:1: this is a likely duplicate of the reaction on line 2",
+    "4:1: this is a duplicate of the reaction on line 3",
+    "6:1: this is a likely duplicate of the reaction on line 5",
+    "7:1: this is a likely duplicate of the reaction on line 5",
+  ]
+
+  expect found.duplicates.map(one => (one.reaction, one.original)) == [(2, 1)]
+
+  plain = read_lines(reactions)
+  expect (plain.duplicates, plain.changes) == (found.duplicates, found.changes)
+  expect plain.warnings.map(one => (one.position.line, one.kind))
+    == [(2, :unbalanced), (4, :duplicate)]
+}
+
+test "open reactions, and those whose ingredients differ, aren't likely duplicates" {
+  found = read_lines([
+    "OH + CO -> HO2",
+    "OH + CO + O2 -> HO2 + CO2",
+    "-> CO2",
+    "-> H2O",
+    "O3 ->",
+    "O3 -> 1.5 O2",
+    air,
+  ])
+
+  expect found.warnings.is_empty()
 }
 
 test "the slips that README.md gives as the limit pass as completed" {
