@@ -105,6 +105,11 @@ export fn read(source: [u8]) -> Mechanism fails Unreadable {
     }
   }
 
+  // A reaction isn't counted twice in silence, whether or not it shows its unwritten products.
+  claim if succeeds {
+    duplicates.warns_of_each_restyling(result.warnings, result.reactions)
+  }
+
   lines = syntax.parse(source)
   prove every one in catalog.declarations_in(lines) { one.guesses_no_d_or_p() }
 

@@ -68,6 +68,26 @@ pub spec fn has_every_reordering(found: [Duplicate], equations: [Equation]) -> B
   }
 }
 
+// Each product that one of them shows and the other doesn't is among their unwritten amounts.
+spec fn differ_only_in_style(a: Reaction, b: Reaction) -> Bool {
+  a.ingredients == b.ingredients and every index: Size {
+    a.products.get(index) == b.products.get(index)
+      or a.unwritten.has(index)
+      or b.unwritten.has(index)
+  }
+}
+
+pub spec fn warns_of_each_restyling(warnings: [Warning], reactions: [Reaction]) -> Bool {
+  every later, b in reactions {
+    every a in reactions[..later] {
+      if a.balance is not :open and b.balance is not :open and differ_only_in_style(a, b) {
+        warning.is_among(:duplicate, b.position, warnings)
+          or warning.is_among(:likely_duplicate, b.position, warnings)
+      }
+    }
+  }
+}
+
 pub fn find(reactions: [Reaction], species: [Species]) -> List<Duplicate> {
   claim are_the_duplicates(result, reactions, species)
 

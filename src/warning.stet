@@ -9,6 +9,7 @@ pub type WarningKind =
   | missing_rate
   | unbalanced
   | duplicate
+  | likely_duplicate
 
 pub data Warning { position: Position, kind: WarningKind, message: Text }
 

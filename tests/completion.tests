@@ -107,6 +107,32 @@ fn judge(equation: Equation, listed: [Listing]) -> (Text, List<Text>) {
   ("completed", amounts)
 }
 
+// The line and message of each warning of a duplicate or a likely one.
+fn repeats_among(equations: [Equation], listed: [Listing]) -> List<(Int, Text)> {
+  unlisted = Gas.all.filter(gas => listed.all(one => one.gas != gas))
+  exact = equations.map(one => totals(one, Gas.all))
+  loose = equations.map(one => totals(one, unlisted))
+  compared =
+    List.filled_by(equations.size, at => at).filter(at => judge(equations[at], listed).0 != "open")
+
+  var warnings = List<(Int, Text)>()
+  for at in 0..equations.size {
+    if exact[..at].find(exact[at]) is some(first) {
+      warnings.push((at + 1, "this is a duplicate of the reaction on line {first + 1}"))
+    } else if compared.has(at)
+        and compared.first_where(other => other < at and loose[other] == loose[at]) is some(first) {
+      warnings.push((at + 1, "this is a likely duplicate of the reaction on line {first + 1}"))
+    }
+  }
+
+  warnings
+}
+
+// The total of each gas on the left, and then of each of `products` on the right.
+fn totals(equation: Equation, products: [Gas]) -> List<Int> {
+  Gas.all.map(gas => sixths(equation.left, gas)) + products.map(gas => sixths(equation.right, gas))
+}
+
 // Sorts listings into those that count, and the places of the repeats and of the mistakes.
 fn sort_out(listings: [Listing]) -> (List<Listing>, List<Size>, List<Size>) {
   var listed = List<Listing>(), repeats = List<Size>(), mistakes = List<Size>()
@@ -153,6 +179,10 @@ fn expect_agreement(equations: [Equation], listed: [Listing]) {
 
   expect found.warnings.filter(one => one.kind == :unbalanced).map(one => one.position.line)
     == unbalanced_lines
+  expect found.warnings
+      .filter(one => one.kind is :duplicate | :likely_duplicate)
+      .map(one => (one.position.line, one.message))
+    == repeats_among(equations, listed)
   expect_balanced_when_written_in(found, equations)
   expect_same_for_solver(found, mechanism.read(reactions + declarations()))
 }
@@ -186,6 +216,20 @@ fn expect_same_for_solver(a: Mechanism, b: Mechanism) {
 
 test "verdicts agree with the model" (equations: List<Equation>, listings: List<Listing>) {
   expect_agreement(equations, sort_out(listings).0)
+}
+
+// Generated reactions are seldom alike, so each is written again with more products.
+test "likely duplicates agree with the model" (
+  equations: [Equation; 3],
+  extras: List<Terms>,
+  listings: List<Listing>,
+) {
+  restyled = extras.flat_map(extra => equations.map(one => Equation {
+    ..one,
+    right: (one.right + extra).first_items(3),
+  }))
+
+  expect_agreement(restyled + equations, sort_out(listings).0)
 }
 
 test "verdicts agree with the model on every reaction of one gas to one, under every sign" {
