@@ -29,6 +29,8 @@
     assistants, table and duplicates are the same without it.
 13. Equal amounts look alike in the tidy text, however I typed them.
 14. Tidying a tidy text changes nothing.
+15. A reaction that isn't open gets a warning whenever it repeats an earlier such reaction, even if
+    only one of them shows its unwritten products.
 
 ## Other rules
 - The syntax is the one in README.md. It has no negative yields, ions or rate expressions, and they
@@ -55,6 +57,8 @@
 - An unchecked reaction has no atom counts.
 - Reactions are duplicates whatever their rates. Both stay in the table, since a mechanism may mean
   their rates to add up.
+- Only the verdict makes a reaction open. So an unchecked emission is compared, and after
+  `unwritten CO2`, `-> RO2 + CO2` is a likely duplicate of `-> RO2`.
 - `D` is deuterium, and is counted apart from `H`.
 - A formula is refused if a count begins with 0, as in `C02`, or doesn't fit in 64 bits.
 - An amount can't have an exponent, so `2E1` is refused, and two of the species E1 is `2 E1`.

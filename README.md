@@ -87,9 +87,10 @@ whatever its label and rate, and apart from `M` and `hv` on the right. So `OH + 
 `0.5` matches `1/2`, and `A + M -> B` matches `A + M -> B + M`, though not `A -> B`. It stays in the
 table.
 
-There are **warnings** for unbalanced atoms, a duplicate, a missing rate, a label that's used twice,
-a species that's declared twice or never, and one that's listed twice as unwritten. If any line
-can't be read, there's no table, and the error has the first mistake of each such line.
+There are **warnings** for unbalanced atoms, a duplicate or a likely one, a missing rate, a label
+that's used twice, a species that's declared twice or never, and one that's listed twice as
+unwritten. If any line can't be read, there's no table, and the error has the first mistake of each
+such line.
 
 The **tidy text** differs only in whitespace, in leaving out those marks, and in how amounts are
 written. Everything stays on its line, and terms keep their order and aren't merged.
@@ -136,6 +137,13 @@ where NO3 was meant, is completed with 2 O2. That's likelier with fractional yie
 unwritten amounts needn't be whole then. A forgotten OH is caught in `HO2 + NO -> NO2`, but in
 `HO2 + NO -> 0.9 NO2 + 0.1 NO3` it passes as 0.2 O2 and 0.5 H2O. So look over the unwritten amounts.
 
+A **likely duplicate** has the same ingredients as an earlier reaction, and the same products apart
+from `M`, `hv` and the listed species, whatever their signs. So `O3 + NO -> NO2 + O2` matches
+`O3 + NO -> NO2`. Its warning names the first such reaction, and it stays in the table and out of
+the list of duplicates. Open reactions aren't compared, and a duplicate gets only its own warning.
+The limit: reactions whose ingredients differ aren't caught, such as `OH + CO -> HO2` and
+`OH + CO + O2 -> HO2 + CO2`, and nor are rounded yields, such as `1/3` and `0.333`.
+
 ## What's proved, and what's tested
 The proofs hold for every text, though they don't promise that a call finishes. They all rely on
 three jobs that are only tested:
@@ -176,6 +184,8 @@ three jobs that are only tested:
   and the same products apart from `M` and `hv`. It points to the first of those. The order of the
   terms makes no difference.
 - Each unbalanced reaction and each duplicate has a warning of that kind, on its line.
+- Each likely duplicate has a warning on its line, as a duplicate or a likely one. Which of the two
+  it gets is only tested.
 
 **Proved of how one term is tidied:**
 - An amount of 1 is left out. Any other is written before the name, with exactly the value that was

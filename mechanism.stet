@@ -105,6 +105,16 @@ export fn read(source: [u8]) -> Mechanism fails Unreadable {
     }
   }
 
+  // Nor do they miss a repeat whose products differ in the species that the text lists.
+  claim if succeeds and syntax.parse(source) returns parsed {
+    any listed: List<Listed> {
+      unwritten.stand_for(listed, unwritten.listings_in(parsed), result.species)
+        and duplicates.warns_of_each_likeness(
+          result.warnings, result.reactions, listed, result.species,
+        )
+    }
+  }
+
   // A reaction isn't counted twice in silence, whether or not it shows its unwritten products.
   claim if succeeds {
     duplicates.warns_of_each_restyling(result.warnings, result.reactions)
@@ -134,8 +144,12 @@ export fn read(source: [u8]) -> Mechanism fails Unreadable {
   )
 
   warnings.append(reaction.warnings_about(reactions))
-  warnings.append(repeats.map(repeat => repeat.warning(reactions)))
+  about_repeats = duplicates.warnings_about(repeats, reactions, left_out.listed, known.species)
+  warnings.extend(about_repeats)
   warnings.sort_by(found => (found.position.line, found.position.column))
+  proof duplicates.repeats_stay_warned_of(
+    about_repeats, warnings, reactions, left_out.listed, known.species,
+  )
 
   Mechanism {
     species: known.species,

@@ -7,7 +7,8 @@ import ./fraction { Fraction }
 import ./reaction { Reaction, Written }
 import ./side { Side, Term }
 import ./syntax { Equation }
-import ./warning { Warning }
+import ./unwritten { Listed }
+import ./warning { Warning, WarningKind }
 
 // `original` is the first reaction with the same ingredients, and products apart from M and hv.
 pub data Duplicate { reaction: Size, original: Size }
@@ -68,6 +69,38 @@ pub spec fn has_every_reordering(found: [Duplicate], equations: [Equation]) -> B
   }
 }
 
+// Like `are_same`, but listed products play no part either, and an open reaction is like no other.
+spec fn are_alike(a: Reaction, b: Reaction, listed: [Listed], species: [Species]) -> Bool {
+  a.balance is not :open
+    and b.balance is not :open
+    and a.ingredients == b.ingredients
+    and every index: Size {
+      a.products.get(index) == b.products.get(index)
+        or species.get(index)?.kind is some(:third_body | :photon)
+        or listed.any(one => one.species == index)
+    }
+}
+
+spec fn is_called_a_repeat(one: Reaction, warnings: [Warning]) -> Bool {
+  warning.is_among(:duplicate, one.position, warnings)
+    or warning.is_among(:likely_duplicate, one.position, warnings)
+}
+
+pub spec fn warns_of_each_likeness(
+  warnings: [Warning],
+  reactions: [Reaction],
+  listed: [Listed],
+  species: [Species],
+) -> Bool {
+  every later in 0..reactions.size {
+    every earlier in 0..later {
+      if are_alike(reactions[earlier], reactions[later], listed, species) {
+        is_called_a_repeat(reactions[later], warnings)
+      }
+    }
+  }
+}
+
 // Each product that one of them shows and the other doesn't is among their unwritten amounts.
 spec fn differ_only_in_style(a: Reaction, b: Reaction) -> Bool {
   a.ingredients == b.ingredients and every index: Size {
@@ -81,8 +114,7 @@ pub spec fn warns_of_each_restyling(warnings: [Warning], reactions: [Reaction]) 
   every later, b in reactions {
     every a in reactions[..later] {
       if a.balance is not :open and b.balance is not :open and differ_only_in_style(a, b) {
-        warning.is_among(:duplicate, b.position, warnings)
-          or warning.is_among(:likely_duplicate, b.position, warnings)
+        is_called_a_repeat(b, warnings)
       }
     }
   }
@@ -135,14 +167,83 @@ fn chemicals_in(products: Side, species: [Species]) -> Side {
   products.filter((index, _) => species[index].kind == :chemical)
 }
 
-pub fn Duplicate.warning(self, reactions: [Reaction]) -> Warning {
-  message = "this is a duplicate of the reaction on line {reactions[@original].position.line}"
-  Warning { position: reactions[@reaction].position, kind: :duplicate, message }
+// Warns of each duplicate, and of each other reaction that's like an earlier one.
+pub fn warnings_about(
+  found: [Duplicate],
+  reactions: [Reaction],
+  listed: [Listed],
+  species: [Species],
+) -> List<Warning> {
+  proved require are_the_duplicates(found, reactions, species)
+  claim every one in found {
+    warning.is_among(:duplicate, reactions[one.reaction].position, result)
+  }
+
+  claim warns_of_each_likeness(result, reactions, listed, species)
+
+  certain = found.map(one => one.warning(:duplicate, "a duplicate", reactions))
+
+  // With nothing listed, only duplicates are alike.
+  if listed.is_empty() { return certain }
+
+  reported = Set.of(found.map(one => one.reaction))
+  likely = find_alike(reactions, listed, species).filter(one => not reported.has(one.reaction))
+  certain + likely.map(one => one.warning(:likely_duplicate, "a likely duplicate", reactions))
 }
 
-type SortedSides = (List<Term>, List<Term>)
+fn Duplicate.warning(self, kind: WarningKind, what: Str, reactions: [Reaction]) -> Warning {
+  message = "this is {what} of the reaction on line {reactions[@original].position.line}"
+  Warning { position: reactions[@reaction].position, kind, message }
+}
 
-fn repeats_in(keys: [SortedSides]) -> List<Duplicate> {
+// Pairs each reaction that's like an earlier one with the first of those.
+fn find_alike(reactions: [Reaction], listed: [Listed], species: [Species]) -> List<Duplicate> {
+  claim every one in result { one.original < one.reaction < reactions.size }
+  claim every later in 0..reactions.size {
+    every earlier in 0..later {
+      if are_alike(reactions[earlier], reactions[later], listed, species) {
+        result.any(one => one.reaction == later)
+      }
+    }
+  }
+
+  products = reactions.map(one => unlisted_in(chemicals_in(one.products, species), listed))
+  keys = List.filled_by(
+    reactions.size,
+    at => (
+      side.sorted_terms(reactions[at].ingredients),
+      side.sorted_terms(products[at]),
+      reactions[at].balance is :open,
+    ),
+  )
+  prove every i in 0..keys.size {
+    every j in 0..keys.size {
+      if are_alike(reactions[i], reactions[j], listed, species) { keys[i] == keys[j] }
+    }
+  } by {
+    side.sorted_terms_identify(
+      reactions[i].ingredients,
+      reactions[j].ingredients,
+      keys[i].0,
+      keys[j].0,
+    )
+    side.sorted_terms_identify(products[i], products[j], keys[i].1, keys[j].1)
+  }
+
+  // An open reaction's key only matches another's, as those of `-> CO2` and `-> H2O` may.
+  repeats_in(keys).filter(one => reactions[one.reaction].balance is not :open)
+}
+
+fn unlisted_in(products: Side, listed: [Listed]) -> Side {
+  claim every index: Size {
+    result.get(index)
+      == if listed.any(one => one.species == index) { none } else { products.get(index) }
+  }
+
+  products.filter((index, _) => not listed.any(one => one.species == index))
+}
+
+fn repeats_in<K: Key + Copy>(keys: [K]) -> List<Duplicate> {
   claim every one in result {
     one.original < one.reaction < keys.size
       and keys[one.original] == keys[one.reaction]
@@ -157,7 +258,7 @@ fn repeats_in(keys: [SortedSides]) -> List<Duplicate> {
 
   claim result.strictly_sorted((a, b) => a.reaction < b.reaction)
 
-  var originals = Map<SortedSides, Size>(), found = List<Duplicate>()
+  var originals = Map<K, Size>(), found = List<Duplicate>()
   for index, key in keys {
     invariant every seen, first in originals {
       first < index and keys[first] == seen and every earlier in 0..first { keys[earlier] != seen }

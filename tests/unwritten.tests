@@ -184,6 +184,11 @@ test "open reactions, and those whose ingredients differ, aren't likely duplicat
   expect found.warnings.is_empty()
 }
 
+test "an unchecked emission isn't open, so it can be a likely duplicate" {
+  expect read_lines(["-> RO2", "-> RO2 + CO2", air]).warnings.map(one => one.kind)
+    == [:likely_duplicate]
+}
+
 test "the slips that README.md gives as the limit pass as completed" {
   expect verdicts(read_lines([air, "NO2 + O3 -> NO", "HO2 + NO -> 0.9 NO2 + 0.1 NO3"]))
     == ["completed, 2 O2", "completed, 0.2 O2, 0.5 H2O"]

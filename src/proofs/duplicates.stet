@@ -1,4 +1,4 @@
-// Why reactions that differ only in the order of their terms are found to be duplicates.
+// Why reactions that differ only in the order of their terms, or in style, are found to be repeats.
 
 part of duplicates
 
@@ -88,4 +88,19 @@ proof fn lookup_keeps_a_reordering(
     names_and_amounts(b_named),
     pair => term_for(pair, species),
   )
+}
+
+// Only listed species have unwritten amounts, so two styles of a reaction are alike.
+pub proof fn repeats_stay_warned_of(
+  own: [Warning],
+  warnings: [Warning],
+  reactions: [Reaction],
+  listed: [Listed],
+  species: [Species],
+) {
+  require warns_of_each_likeness(own, reactions, listed, species)
+  require every one in own { warnings.has(one) }
+  require every one in reactions { one.is_judged_rightly(listed, species) }
+  claim warns_of_each_likeness(warnings, reactions, listed, species)
+  claim warns_of_each_restyling(warnings, reactions)
 }

@@ -99,6 +99,7 @@ const (
 	MissingRate       WarningKind = "missing rate"
 	UnbalancedAtoms   WarningKind = "unbalanced atoms"
 	DuplicateReaction WarningKind = "duplicate reaction"
+	LikelyDuplicate   WarningKind = "likely duplicate"
 )
 
 type Warning struct {

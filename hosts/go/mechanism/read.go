@@ -60,6 +60,7 @@ var warningKinds = map[C.mechanism_WarningKind]WarningKind{
 	C.mechanism_WarningKind_missing_rate:       MissingRate,
 	C.mechanism_WarningKind_unbalanced:         UnbalancedAtoms,
 	C.mechanism_WarningKind_duplicate:          DuplicateReaction,
+	C.mechanism_WarningKind_likely_duplicate:   LikelyDuplicate,
 }
 
 var balances = map[C.mechanism_Balance]Balance{

@@ -82,6 +82,12 @@ func TestDuplicates(t *testing.T) {
 	expectPrinted(t, m.Warnings, "[{3:1 duplicate reaction this is a duplicate of the reaction on line 2}]")
 }
 
+func TestLikelyDuplicates(t *testing.T) {
+	m := mustRead(t, "species NO, O3, NO2, O2\nunwritten O2\nO3 + NO -> NO2 ; k = 1\n O3 + NO -> NO2 + O2 ; k = 1\n")
+	expectPrinted(t, m.Duplicates, "[]")
+	expectPrinted(t, m.Warnings, "[{4:2 likely duplicate this is a likely duplicate of the reaction on line 3}]")
+}
+
 func TestTidy(t *testing.T) {
 	expectPrinted(t, mustRead(t, " A+B->2C;k=1#Å").Tidy, "A + B -> 2 C ; k = 1  #Å\n")
 }
