@@ -268,3 +268,29 @@ test "a byte order mark that doesn't start its line is refused, or kept in a com
     == ["1:1: expected a species", "2:1: expected a species"]
   expect read("\n#{mark}a").tidy == "\n#{mark}a\n"
 }
+
+// The line is the text's second.
+fn with_species(line: Str) -> Text {
+  "species O, O2, O3, OH, HO2, H2O, CO, CO2, NO, NO2, RO2 = ?, ROOH = ?\n{line}"
+}
+
+test "a numbered list is refused, and I'm told how to write a label or an amount" {
+  (equation, number) = each(("3. O3 + NO -> NO2", 3), ("12.RO2 -> ROOH", 12), ("4. -> NO", 4))
+  indent = each("", "  ")
+  advice = "write `{number}:` for a label, or `{number}` for an amount"
+  expect mistakes_in(with_species("{indent}{equation} ; k = 1\n"))
+    == ["2:{indent.size + 1}: this may be a list's number: {advice}"]
+}
+
+test "a label may end in a point, and so may an amount that doesn't begin its line" {
+  (equation, label, ingredients) = each(
+    ("3.: O3 + NO -> NO2 + O2", "3.", "1 O3 + 1 NO"),
+    ("R3: 2. O3 -> 3. O2", "R3", "2 O3"),
+    ("2.0 O3 -> 3. O2", "", "2 O3"),
+    ("O2 + 2. O -> 2. O2", "", "1 O2 + 2 O"),
+  )
+
+  found = read(with_species("{equation} ; k = 1\n"))
+  expect found.reactions.map(one => (one.label, found.spell(one.ingredients), one.balance))
+    == [(label, ingredients, :balanced)]
+}
