@@ -1,7 +1,7 @@
 // Puts mistakes into generated mechanisms, and expects each to be located, and nothing else.
 
 import /mechanism
-import ./drafts { Line }
+import ./drafts { Equation, Gap, Line, Substance, Term }
 
 // Each goes at the end of a reaction that has products and no rate. `offset` is where it shows.
 table Slip   | ending: Str | offset: Int | message: Str {
@@ -29,10 +29,7 @@ test "each bad line is located among good ones" (drafted: List<(Line, Slip?, Boo
     if slip is some(one)
         and line.statement is :reaction(equation)
         and not equation.right.is_empty() {
-      start = Line {
-        ..line,
-        statement: :reaction(drafts.Equation { ..equation, rate: [none; 3] }),
-      }.code()
+      start = Line { ..line, statement: :reaction(Equation { ..equation, rate: [none; 3] }) }.code()
 
       source.add("{start}{one.ending}\n")
       expected.push((at + 1, start.size + one.offset + 1, one.message))
@@ -42,6 +39,39 @@ test "each bad line is located among good ones" (drafted: List<(Line, Slip?, Boo
   }
 
   expect mistakes_in(source) == expected
+}
+
+test "numbering a line never changes what a solver gets" (
+  equation: Equation,
+  first: Substance,
+  gap: Gap,
+  number: u16,
+) {
+  // Most of a paper's reactions begin with a name alone, and few generated ones do.
+  usual = Equation {
+    ..equation,
+    label: none,
+    left: [Term { amount: :implied, substance: first }] + equation.left,
+  }
+
+  for one in [equation, usual] {
+    expect_numbered_harmlessly(
+      Line { statement: :reaction(one), comment: none, gap, has_cr: false },
+      number,
+    )
+  }
+}
+
+fn expect_numbered_harmlessly(line: Line, number: Int) {
+  // With no blank, `3.` and `2 O3` would be the amount 3.2, which README.md gives as the limit.
+  text = if line.text().bytes is ['0'..='9', ..] { " {line.text()}" } else { line.text() }
+  plain = mechanism.read(text)
+  for style in ["N.", "\t0N.", "\u{feff}N.", "N.N.", "N)", "N.)", "[N]", "N:", "N.:", "N. :"] {
+    numbered = mechanism.read(style.replace("N", "{number}") + text) catch _ { continue }
+    expect numbered.changes == plain.changes
+    expect numbered.reactions.map(one => one.ingredients)
+      == plain.reactions.map(one => one.ingredients)
+  }
 }
 
 test "each declaration that clashes with the first is located" (lines: List<Line>) {
