@@ -31,6 +31,7 @@
 14. Tidying a tidy text changes nothing.
 15. A reaction that isn't open gets a warning whenever it repeats an earlier such reaction, even if
     only one of them shows its unwritten products.
+16. A list's `3.` never reaches my solver as an amount.
 
 ## Other rules
 - The syntax is the one in README.md. It has no negative yields, ions or rate expressions, and they

@@ -343,6 +343,12 @@ fn Parser.term(edit self) -> Term {
     fail @scanner.error("an amount can't have an exponent, so put a space here if this is a name")
   }
 
+  // `3. O3 -> X`, from a numbered list, would otherwise be read as three of O3.
+  if written.strip_suffix(".") is some(number) and @scanner.text[..start].trim_end().is_empty() {
+    advice = "write `{number}:` for a label, or `{number}` for an amount"
+    fail @scanner.error_at(start, "this may be a list's number: {advice}")
+  }
+
   Term { name: @name(), written, amount }
 }
 

@@ -45,8 +45,8 @@ test "amounts are written as plain decimals, and nothing else is rewritten" {
       "R5: ISOP + OH -> 0.32 MVK + 0.23 MACR + 0.63 HCHO + XO2 ; A = 2.70E-11, E = -390.0  # 1/2 of .50",
     ),
     (
-      "2. A + 007 B -> 4/2 C + 10.0 D + 100 F + 5/2 G + 1/1024 H",
-      "2 A + 7 B -> 2 C + 10 D + 100 F + 2.5 G + 0.0009765625 H",
+      "R1: 2. A + 007 B -> 4/2 C + 10.0 D + 100 F + 5/2 G + 1/1024 H",
+      "R1: 2 A + 7 B -> 2 C + 10 D + 100 F + 2.5 G + 0.0009765625 H",
     ),
     (
       "1 HO2 + 3/3 HO2 + 1. M -> 1/2 H2O2 + 0.50 H2O2 + 01 M",
