@@ -294,3 +294,25 @@ test "a label may end in a point, and so may an amount that doesn't begin its li
   expect found.reactions.map(one => (one.label, found.spell(one.ingredients), one.balance))
     == [(label, ingredients, :balanced)]
 }
+
+test "the number of an isotope or an excited state is refused, and I'm told what to write" {
+  (equation, column) = each(
+    ("13CO + OH -> 13CO2 + HO2", 1),
+    ("1O2 + M -> O2 + M", 1),
+    ("10O -> 5O2", 1),
+    ("02O -> O2", 1),
+    ("O3 + hv -> O + 1O2", 16),
+  )
+
+  advice = "put a space after an amount, or begin a name with a letter"
+  expect mistakes_in(with_species("{equation} ; k = 1\n"))
+    == ["2:{column}: this may be an isotope or an excited state: {advice}"]
+}
+
+test "a digit from 2 to 9, a decimal or a fraction may touch its name" {
+  equation =
+    each("2O3 -> 3O2", "10 O -> 5O2", "9O -> 3O3", "O3 -> 1.5O2", "O -> 1/2O2", "13CO: 1 O2 -> 2O")
+  found = read(with_species("{equation} ; k = 1\n"))
+  expect found.reactions.map(one => one.balance) == [:balanced]
+  expect found.warnings.is_empty()
+}
