@@ -74,6 +74,38 @@ fn expect_numbered_harmlessly(line: Line, number: Int) {
   }
 }
 
+fn without_amounts(terms: [Term]) -> List<Term> {
+  terms.map(term => Term { ..term, amount: :implied })
+}
+
+test "a mass number is refused wherever it stands, unless it's from 2 to 9" (
+  equation: Equation,
+  gap: Gap,
+  mass: u16,
+) {
+  bare = Equation {
+    ..equation,
+    left: without_amounts(equation.left),
+    right: without_amounts(equation.right),
+  }
+
+  line = Line { statement: :reaction(bare), comment: none, gap, has_cr: false }
+  text = line.text()
+  for mention in drafts.mentions_in([line]) {
+    (before, name_onward) = (text[..mention.column - 1], text[mention.column - 1..])
+    for number in ["1", "{Int(mass) + 1}", "0{Int(mass) + 1}"] {
+      is_amount = number.size == 1 and number != "1"
+      expect mistakes_in("{before}{number}{name_onward}").map(bad => bad.1)
+        == if is_amount { [] } else { [mention.column] }
+
+      // A blank makes any of them an amount.
+      for blank in [" ", "\t"] {
+        expect mistakes_in("{before}{number}{blank}{name_onward}").is_empty()
+      }
+    }
+  }
+}
+
 test "each declaration that clashes with the first is located" (lines: List<Line>) {
   var expected = List<(Int, Int, Text)>()
   for mention in drafts.mentions_in(lines) {
