@@ -31,7 +31,7 @@
 14. Tidying a tidy text changes nothing.
 15. A reaction that isn't open gets a warning whenever it repeats an earlier such reaction, even if
     only one of them shows its unwritten products.
-16. A list's `3.` never reaches my solver as an amount.
+16. A list's `3.`, or the 13 of `13CO`, never reaches my solver as an amount.
 
 ## Other rules
 - The syntax is the one in README.md. It has no negative yields, ions or rate expressions, and they
@@ -63,6 +63,7 @@
 - `D` is deuterium, and is counted apart from `H`.
 - A formula is refused if a count begins with 0, as in `C02`, or doesn't fit in 64 bits.
 - An amount can't have an exponent, so `2E1` is refused, and two of the species E1 is `2 E1`.
+  `13E1`, and `3.E1` at the start of a line, get that same mistake, at the E.
 - A rate parameter is refused if it's given twice, or a 64-bit float would make it infinite or 0.
 - Case matters in labels and in the names of rate parameters, so `k` and `K` are different.
 - The text is UTF-8, with LF or CR LF line ends, and the tidy text has LF ends. Lines and columns

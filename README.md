@@ -74,9 +74,13 @@ R5: ISOP + OH -> 2/3 RO2 + 0.35 HO2 ; A = 2.7e-11, E = -390
 - **A name** begins with a letter or `(`, and has ASCII letters, digits, `_` and parentheses. Case
   matters. A label has letters, digits, `_` and `.`.
 - **An amount** is above 0, and is written as in `2`, `0.35` or `1/3`, with any number of digits.
+  It has no exponent, so `0.2E+01 O` is refused, and Fortran's `0.2D+01 O` is 0.2 D and one O.
 - **A list's number** is refused. A reaction with no label can't begin with an amount that ends in a
   point, as `3. O3 + NO -> NO2` does, so write `3:` for a label or `3` for an amount. Elsewhere `3.`
   is an amount. The limit: `3 O3` and `3.1 O3` are still amounts.
+- **An isotope's or an excited state's number** is refused. An amount that's only digits needs a
+  blank before its name, unless it's one digit from 2 to 9. So for `13CO` or `1O2`, write `13 CO`,
+  or a name such as `O2(1D)`. The limit: `3O2` and `7Be` are still amounts.
 - **A rate** is a list of named numbers. What they mean is up to the solver.
 - **`M` and `hv`** are built in, as the third body and the photon. They count as having no atoms.
 - **One byte order mark** at the start of any line is ignored, and columns count after it. So files

@@ -349,16 +349,26 @@ fn Parser.term(edit self) -> Term {
     fail @scanner.error_at(start, "this may be a list's number: {advice}")
   }
 
+  // `13CO` would otherwise be read as thirteen of CO, and singlet oxygen, `1O2`, as plain O2.
+  if begins_with_name(@scanner.rest) and not may_touch_name(written) {
+    advice = "put a space after an amount, or begin a name with a letter"
+    fail @scanner.error_at(start, "this may be an isotope or an excited state: {advice}")
+  }
+
   Term { name: @name(), written, amount }
 }
+
+fn may_touch_name(amount: [u8]) -> Bool {
+  amount is ['2'..='9'] or amount.any(byte => not byte.is_digit())
+}
+
+fn begins_with_name(text: [u8]) -> Bool { text is ['A'..='Z' | 'a'..='z' | '(', ..] }
 
 fn Parser.name(edit self) -> Word {
   position = @position()
   start = @scanner.offset()
   text = @scanner.eat_while(name_bytes)
-  if text.bytes is not ['A'..='Z' | 'a'..='z' | '(', ..] {
-    fail @scanner.error_at(start, "expected a species")
-  }
+  if not begins_with_name(text) { fail @scanner.error_at(start, "expected a species") }
 
   // `0.5 (A + B)` would otherwise be read as two species, `(A` and `B)`.
   if text.count("(") != text.count(")") {

@@ -146,6 +146,7 @@ test "a mistake is located" {
     ("R1:", "4: expected a species"),
     ("A -> B +", "9: expected a species"),
     ("A -> 0.5*B", "9: expected a species"),
+    ("A -> 10*B", "8: expected a species"),
     ("A -> B - 0.11 C", "8: expected `+`, `;` or the end of the line"),
     ("A -> B -> C", "8: expected `+`, `;` or the end of the line"),
     ("A -> 1/0 B", "6: expected an amount such as 2, 0.35 or 1/3"),

@@ -74,8 +74,9 @@ fn expect_numbered_harmlessly(line: Line, number: Int) {
   }
 }
 
-fn without_amounts(terms: [Term]) -> List<Term> {
-  terms.map(term => Term { ..term, amount: :implied })
+// A line is read again for each of its names, so it's kept short.
+fn first_names(terms: [Term]) -> List<Term> {
+  terms.first_items(3).map(term => Term { ..term, amount: :implied })
 }
 
 test "a mass number is refused wherever it stands, unless it's from 2 to 9" (
@@ -85,8 +86,8 @@ test "a mass number is refused wherever it stands, unless it's from 2 to 9" (
 ) {
   bare = Equation {
     ..equation,
-    left: without_amounts(equation.left),
-    right: without_amounts(equation.right),
+    left: first_names(equation.left),
+    right: first_names(equation.right),
   }
 
   line = Line { statement: :reaction(bare), comment: none, gap, has_cr: false }

@@ -351,10 +351,11 @@ const pieces: List<Text> = [
 
 test "any text near a good one that can be read is tidied faithfully" {
   source = each(
-    "species X=O2,Y=?,NO #a\nR1:2X+M->.5Y+1/3E+NO;k=1e-3,n=2#b\n->X\nunwritten+X,NO#c\n",
-    "1.0species+1unwritten->2/6X;k=1.0\n01unwritten->1 E1+1/8Y\n1:1species->1.(X)\n",
+    "species X=O2,Y=?,NO #a\nR1:2X+M->.5Y+1/3 E+NO;k=1e-3,n=2#b\n->X\nunwritten+X,NO#c\n",
+    "1.0species+1 unwritten->2/6X;k=1.0\n01 unwritten->1 E1+1/8Y\n1:1 species->1.(X)\n",
   )
 
+  expect mechanism.read(source) succeeds
   at = each(0..source.size)
   for piece in pieces {
     expect_faithful_tidy(source[..at] + piece + source[at..])
