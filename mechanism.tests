@@ -252,6 +252,7 @@ test "another assistant on the right makes a difference, and so does M on the le
 }
 
 const mark = "\u{feff}"
+const mark_in_comment = "a line end may be missing before this byte order mark"
 
 test "files that were saved with byte order marks can be joined" {
   source = "{mark}species O, O2\n{mark}# The second file.\n{mark}\n{mark}O + X -> O2 ; k = 1"
@@ -261,12 +262,12 @@ test "files that were saved with byte order marks can be joined" {
   expect found == read(source.replace(mark, ""))
 }
 
-test "a byte order mark that doesn't start its line is refused, or kept in a comment" {
+test "a byte order mark that doesn't start its line is refused, even in a comment" {
   expect mistakes_in("species O, O2\nO + {mark}O -> O2 ; k = 1") == ["2:5: expected a species"]
   expect mistakes_in("A -> B\n {mark}B -> C") == ["2:2: expected a species"]
   expect mistakes_in("{mark}{mark}A -> B\n{mark}{mark}B -> C")
     == ["1:1: expected a species", "2:1: expected a species"]
-  expect read("\n#{mark}a").tidy == "\n#{mark}a\n"
+  expect mistakes_in("\n{each("", mark)}#{mark}a") == ["2:2: {mark_in_comment}"]
 }
 
 // The line is the text's second.
@@ -315,4 +316,20 @@ test "a digit from 2 to 9, a decimal or a fraction may touch its name" {
   found = read(with_species("{equation} ; k = 1\n"))
   expect found.reactions.map(one => one.balance) == [:balanced]
   expect found.warnings.is_empty()
+}
+
+test "a joined file's first reaction doesn't vanish into the comment before it" {
+  first = with_species("O + O2 -> O3 ; k = 1 # JPL")
+  second = "{mark}O3 + hv -> O + O2 ; j = 1\n"
+  expect mistakes_in(first + second) == ["2:27: {mark_in_comment}"]
+
+  found = read("{first}\n{second}")
+  expect found.reactions.map(one => one.balance) == [:balanced, :balanced]
+  expect found.warnings.is_empty()
+}
+
+test "a comment with a mark and a line break is refused for the first of them" {
+  expect mistakes_in("# {mark}\u{c}{mark}") == ["1:3: {mark_in_comment}"]
+  expect mistakes_in("# \u{c}{mark}")
+    == ["1:3: a line has to end in LF or CR LF, and not in U+000C"]
 }
