@@ -103,12 +103,12 @@ spec fn lines_of(source: [u8]) -> [[u8]] {
 }
 
 // Only a line that has nothing but whitespace before its comment is passed over, and no comment
-// hides what an editor shows as the next line.
+// hides what an editor shows as the next line, or what a mark shows to be the next file.
 spec fn Line.is_reading_of(self, bytes: [u8], number: Int) -> Bool {
   (code, comment) = bytes.cut('#')
   @comment == comment
     and @statement.is_reading_of(code, number)
-    and (if @comment is some(text) { not has_line_break(text) })
+    and (if @comment is some(text) { not has_line_break(text) and not text.contains("\u{feff}") })
 }
 
 // Apart from LF, these are all the characters after which Unicode requires a new line (UAX #14).

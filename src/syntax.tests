@@ -127,14 +127,14 @@ test "blank lines and comments are kept, whatever editor saved them" {
   expect parse("").is_empty()
 }
 
-test "a comment may have any character but a line break" {
+test "a comment may have any character but a line break or a byte order mark" {
   var refused = List<Int>()
   for number in 0..=0x10ffff {
     character = Char.of(u32(number)) else continue
     if not mistakes_in("# a{character}b").is_empty() { refused.push(number) }
   }
 
-  expect refused == [0xa, 0xb, 0xc, 0xd, 0x85, 0x2028, 0x2029]
+  expect refused == [0xa, 0xb, 0xc, 0xd, 0x85, 0x2028, 0x2029, 0xfeff]
 }
 
 test "a mistake is located" {

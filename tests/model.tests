@@ -344,6 +344,19 @@ test "joined files are read as if none had a byte order mark" (drafted: List<(Li
   expect mechanism.read("{marked.join("")}\u{feff}{last_file}") == mechanism.read(plain + last_file)
 }
 
+test "a file with a byte order mark loses no reaction, wherever the one before it ends" (
+  last: Line,
+) {
+  text = last.text()
+  for size in max(0, text.size - 60)..=text.size {
+    found = mechanism.read(concat([text.bytes[..size], "\u{feff}J1: NO -> O2\n"])) catch _ {
+      continue
+    }
+
+    expect found.reactions.any(one => one.label == "J1")
+  }
+}
+
 const pieces: List<Text> = [
   "", " ", "\n", "#", "species ", ",", "=", "?", ":", "2", ".", "/", "E", "e1", "O", "(", ")", "+",
   "-", "->", ";", "k=1", "unwritten ",
