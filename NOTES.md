@@ -68,8 +68,7 @@
 - Case matters in labels and in the names of rate parameters, so `k` and `K` are different.
 - The text is UTF-8, with LF or CR LF line ends, and the tidy text has LF ends. Lines and columns
   count from 1, and a column counts bytes.
-- A byte order mark that doesn't start its line is kept in a comment, and is a mistake elsewhere.
-  That goes for a second one at the start of a line too.
+- A second byte order mark at the start of a line is a mistake.
 - A comment can't have another kind of line break, such as a form feed or U+2028, since it would
   hide what an editor shows as the next line.
 - The tidy text lines up the equations and rates of neighboring reactions, apart from very long

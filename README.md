@@ -84,7 +84,9 @@ R5: ISOP + OH -> 2/3 RO2 + 0.35 HO2 ; A = 2.7e-11, E = -390
 - **A rate** is a list of named numbers. What they mean is up to the solver.
 - **`M` and `hv`** are built in, as the third body and the photon. They count as having no atoms.
 - **One byte order mark** at the start of any line is ignored, and columns count after it. So files
-  can be joined into one text, if each ends with a line end.
+  can be joined into one text, if each ends with a line end. A mark anywhere else is a mistake, even
+  in a comment, since a line end may be missing before it. The limit: with no mark, the join can't
+  be seen, and a comment swallows the next file's first line.
 
 An **assistant** is `M`, `hv`, or a species that comes out in the amount that went in. It has no
 entry in the table, but all that's on the left stays listed as an ingredient.
@@ -167,7 +169,8 @@ three jobs that are only tested:
 - If every line parses, the text is refused exactly when it declares `M` or `hv`, gives one name two
   formulas, or lists a name as unwritten against the rules above.
 - One byte order mark at the start of a line is left out before that line is parsed.
-- No comment has any kind of line break, so none hides what an editor shows as the next line.
+- No comment has any kind of line break, or a byte order mark. So none hides what an editor shows as
+  the next line, or the first line of a joined file that begins with a mark.
 - Each amount is exactly what its digits say, and is above 0. Each rate parameter's value is the
   64-bit float that's nearest to its digits.
 

@@ -88,6 +88,7 @@ pub spec fn Declaration.guesses_no_d_or_p(self) -> Bool {
   if formula.has_d_or_p(@formula) { @is_written_out() }
 }
 
+const byte_order_mark = "\u{feff}"
 const amount_bytes = ascii_set("0123456789./")
 const word_bytes = ascii_set_where(c => c.is_letter() or c.is_digit() or c == '_')
 const label_bytes = ascii_set_where(c => word_bytes.has(c) or c == '.')
@@ -169,7 +170,6 @@ fn split_lines(source: [u8]) -> List<[u8]> {
   claim result == lines_of(source)
 
   // Any line may have been the first of a file, before several were joined.
-  byte_order_mark = "\u{feff}"
   var lines = source.split('\n').list().map(line => line.strip_prefix(byte_order_mark) else line)
   if lines.last() is some([]) { _ = lines.pop() }
   lines.map(line => line.strip_suffix("\r") else line)
@@ -191,9 +191,19 @@ fn parse_line(bytes: [u8], number: Int) -> Line fails ParseError {
   var parser = Parser { scanner: scan.new(code), line: number }
   statement = parser.statement()
 
-  // An editor may show a new line here, which the comment would swallow.
-  if comment is some(words) and first_break_in(words) is some((offset, line_break)) {
-    fail wrong_line_end(text, code.size + 1 + offset, line_break.spelling)
+  if comment?.cut_text(byte_order_mark) is some((words, next_file)) {
+    start = code.size + 1
+
+    // An editor may show a new line here, which the comment would swallow.
+    if first_break_in(words) is some((offset, line_break)) {
+      fail wrong_line_end(text, start + offset, line_break.spelling)
+    }
+
+    // It would swallow the first line of a joined file too.
+    if next_file is not none {
+      message = "a line end may be missing before this byte order mark"
+      fail scan.new(text).error_at(start + words.size, message)
+    }
   }
 
   Line { statement, comment }
