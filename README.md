@@ -43,7 +43,7 @@ import (
 )
 
 func main() {
-	m, err := mechanism.Read([]byte("species O, O2, O3\nO + O2 + M -> O3 + M ; k0 = 6.0e-34"))
+	m, err := mechanism.Read([]byte("species O, O2, O3\nO + O2 + M -> O3 + M ; k0 = 6.0e-34\n"))
 	if err != nil {
 		log.Fatal(err) // A *mechanism.UnreadableError lists the mistakes.
 	}

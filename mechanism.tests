@@ -25,6 +25,7 @@ test "a mechanism lists its species and reactions" {
 
     HO2 + HO2 -> H2O2 + 0.25 O2 + 3/4 O2 ; A = 3e-13, E = -460
     species O2, HO2, H2O2
+
     """)
 
   expect found.species.map(species => species.name) == ["O3", "O1D", "O2", "HO2", "H2O2", "hv"]
@@ -37,12 +38,12 @@ test "a mechanism lists its species and reactions" {
 }
 
 test "an empty text is an empty mechanism" {
-  found = read(each("", "\n", "# nothing yet"))
+  found = read(each("", "\n", "# nothing yet\n"))
   expect found.species.is_empty() and found.reactions.is_empty() and found.warnings.is_empty()
 }
 
 test "an undeclared name is never taken for a formula, and is reported once" {
-  found = read("species X = ?\nX -> ISOP ; k = 1\nISOP + M -> X + M ; k = 1")
+  found = read("species X = ?\nX -> ISOP ; k = 1\nISOP + M -> X + M ; k = 1\n")
   expect found.species[1] == Species { name: "ISOP", kind: :chemical, formula: none }
   expect found.warning_lines() == ["2:6: ISOP isn't declared, so its reactions are unchecked"]
 }
@@ -67,6 +68,7 @@ test "a nickname has the formula that it's given" {
     species O1D = O, O3P = O, O2, O3
     O3 + hv -> O1D + O2 ; j = 3e-5
     O1D + M -> O3P + M ; k = 1
+
     """)
 
   expect found.reactions.map(one => one.balance) == [:balanced, :balanced]
@@ -74,7 +76,7 @@ test "a nickname has the formula that it's given" {
 }
 
 test "a formula after `=` may have D, P or a count of 1, and a name alone may have Pb or 11" {
-  found = read("species HDO = HDO, PH3 = PH3, X = C1H4, C10H16, C11H24, Pb, HONO")
+  found = read("species HDO = HDO, PH3 = PH3, X = C1H4, C10H16, C11H24, Pb, HONO\n")
   expect found.warnings.is_empty()
   expect found.species[0].formula == Map.of_pairs([("H", 1), ("D", 1), ("O", 1)])
   expect found.species[1].formula == Map.of_pairs([("P", 1), ("H", 3)])
@@ -87,6 +89,7 @@ test "warnings come in the order of the text" {
     R1: A -> B
     R1: B -> A ; k = 1
     species A = CH3OH, B = CH4O, A = CH4O
+
     """)
 
   expect found.warning_lines() == [
@@ -159,7 +162,7 @@ test "M and hv are never gained or lost" {
 
 test "atoms are counted on each side, in exact fractions" {
   found =
-    read("species O3, O2, CH4\nCH4 + 1/3 O3 + hv + M -> 0.1 O2 + 0.2 O2 + 0.2 O2 + CH4 ; k = 1")
+    read("species O3, O2, CH4\nCH4 + 1/3 O3 + hv + M -> 0.1 O2 + 0.2 O2 + 0.2 O2 + CH4 ; k = 1\n")
   expect found.reactions[0].balance == :balanced
   expect found.reactions[0].atoms.map(count => "{count.element} {count.left} {count.right}")
     == ["C 1 1", "H 4 4", "O 1 1"]
@@ -167,13 +170,13 @@ test "atoms are counted on each side, in exact fractions" {
 }
 
 test "the smallest difference is unbalanced" {
-  found = read("species O, O3\nO -> 0.3333333333333333333333333 O3 ; k = 1")
+  found = read("species O, O3\nO -> 0.3333333333333333333333333 O3 ; k = 1\n")
   expect found.reactions[0].balance == :unbalanced
   expect found.warning_lines() == ["2:1: atoms don't balance: O 1 -> 0.9999999999999999999999999"]
 }
 
 test "an element on only one side is unbalanced, even if the atoms are as many" {
-  found = read("species CO, NO\nCO -> NO ; k = 1\nhv -> NO ; k = 1\nCO + M -> ; k = 1")
+  found = read("species CO, NO\nCO -> NO ; k = 1\nhv -> NO ; k = 1\nCO + M -> ; k = 1\n")
   expect found.warning_lines() == [
     "2:1: atoms don't balance: C 1 -> 0, N 0 -> 1",
     "3:1: atoms don't balance: N 0 -> 1, O 0 -> 1",
@@ -183,7 +186,7 @@ test "an element on only one side is unbalanced, even if the atoms are as many" 
 
 test "an unspecified formula makes a reaction unchecked, wherever it stands" {
   equation = each("X -> NO", "NO -> NO + X", "NO + X -> NO + X", "X -> X")
-  found = read("species NO{each(", X = ?", "")}\n{equation} ; k = 1\nNO -> NO ; k = 1")
+  found = read("species NO{each(", X = ?", "")}\n{equation} ; k = 1\nNO -> NO ; k = 1\n")
   expect found.reactions.map(one => one.balance) == [:unchecked, :balanced]
   expect found.reactions[0].atoms.is_empty()
   expect found.warnings.all(one => one.kind == :undeclared_species)
@@ -196,7 +199,7 @@ test "the same reaction is a duplicate however it's written" {
     "other: 2A+B->0.2C+1/3D+0.3C ; j = 2",
   )
 
-  found = read("2 A + B -> 0.5 C + 1/3 D ; k = 1\n{again}\nspecies A = ?, B = ?, C = ?, D = ?")
+  found = read("2 A + B -> 0.5 C + 1/3 D ; k = 1\n{again}\nspecies A = ?, B = ?, C = ?, D = ?\n")
   expect found.duplicates == [Duplicate { reaction: 1, original: 0 }]
   expect found.warning_lines() == ["2:1: this is a duplicate of the reaction on line 1"]
   expect found.changes.count(change => change.reaction == 1) == 4
@@ -231,6 +234,7 @@ test "a reaction is a duplicate whether or not its third body is written on the 
     O + O2 + M -> O3 ; k = 1
     M + O2 + O -> M + O3 ; k = 2
     O + O2 -> O3 ; k = 3
+
     """)
 
   expect found.warning_lines() == ["3:1: this is a duplicate of the reaction on line 2"]
@@ -255,7 +259,7 @@ const mark = "\u{feff}"
 const mark_in_comment = "a line end may be missing before this byte order mark"
 
 test "files that were saved with byte order marks can be joined" {
-  source = "{mark}species O, O2\n{mark}# The second file.\n{mark}\n{mark}O + X -> O2 ; k = 1"
+  source = "{mark}species O, O2\n{mark}# The second file.\n{mark}\n{mark}O + X -> O2 ; k = 1\n"
   found = read(source)
   expect found.reactions.map(one => (one.position.line, one.position.column)) == [(4, 1)]
   expect found.warning_lines() == ["4:5: X isn't declared, so its reactions are unchecked"]

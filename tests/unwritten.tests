@@ -9,7 +9,7 @@ const air = "unwritten O2, H2O, +CO2"
 // The lines come after the declarations, so the first is line 2. Each reaction is given a rate.
 fn text_of(lines: [Str]) -> Text {
   rated = lines.map(line => if line.contains("->") { "{line} ; k = 1" } else { "{line}" })
-  "{declarations}\n{rated.join("\n")}"
+  "{declarations}\n{rated.join("\n")}\n"
 }
 
 fn read_lines(lines: [Str]) -> Mechanism { mechanism.read(text_of(lines)) }
@@ -248,7 +248,7 @@ test "listing a name again with the same sign only gets a warning" {
 }
 
 test "a list may come before the declarations, and doesn't affect the order of the species" {
-  found = mechanism.read("unwritten H2O, O2\nspecies O2, OH, H2O")
+  found = mechanism.read("unwritten H2O, O2\nspecies O2, OH, H2O\n")
   expect found.species.map(one => one.name) == ["O2", "OH", "H2O"]
   expect found.warnings.is_empty()
 }

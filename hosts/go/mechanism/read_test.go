@@ -56,7 +56,7 @@ func TestTableAndAssistants(t *testing.T) {
 }
 
 func TestBalance(t *testing.T) {
-	m := mustRead(t, "species O, O3, NO, X = ?\nO -> 1/3 O3 ; k = 1\nNO -> 0.5 O ; k = 1\nX -> O ; k = 1")
+	m := mustRead(t, "species O, O3, NO, X = ?\nO -> 1/3 O3 ; k = 1\nNO -> 0.5 O ; k = 1\nX -> O ; k = 1\n")
 	for i, want := range []string{"balanced [{O 1/1 1/1}]", "unbalanced [{N 1/1 0/1} {O 1/1 1/2}]", "unchecked []"} {
 		expectPrinted(t, fmt.Sprintf("%v %v", m.Reactions[i].Balance, m.Reactions[i].Atoms), want)
 	}
@@ -64,20 +64,20 @@ func TestBalance(t *testing.T) {
 }
 
 func TestOpen(t *testing.T) {
-	m := mustRead(t, "species NO\n-> NO ; k = 1\nNO -> ; k = 1")
+	m := mustRead(t, "species NO\n-> NO ; k = 1\nNO -> ; k = 1\n")
 	expectPrinted(t, []any{m.Reactions[0].Balance, m.Reactions[1].Balance, m.Warnings}, "[open open []]")
 }
 
 func TestUnwritten(t *testing.T) {
 	m := mustRead(t, "species O2, H2O, OH, CH4, CH3O2, HCHO\nunwritten H2O, O2\n"+
-		"OH + CH4 -> 1/3 CH3O2 + 2/3 HCHO ; k = 1\nOH -> CH4 ; k = 1\nO2 -> ; k = 1")
+		"OH + CH4 -> 1/3 CH3O2 + 2/3 HCHO ; k = 1\nOH -> CH4 ; k = 1\nO2 -> ; k = 1\n")
 	for i, want := range []string{"completed [{0 -5/6} {1 4/3}]", "unbalanced []", "open []"} {
 		expectPrinted(t, fmt.Sprintf("%v %v", m.Reactions[i].Balance, m.Reactions[i].Unwritten), want)
 	}
 }
 
 func TestDuplicates(t *testing.T) {
-	m := mustRead(t, "species NO, O3, NO2, O2\nNO + O3 -> NO2 + O2 ; k = 1\nO3 + NO -> O2 + NO2 ; k = 2")
+	m := mustRead(t, "species NO, O3, NO2, O2\nNO + O3 -> NO2 + O2 ; k = 1\nO3 + NO -> O2 + NO2 ; k = 2\n")
 	expectPrinted(t, m.Duplicates, "[{1 0}]")
 	expectPrinted(t, m.Warnings, "[{3:1 duplicate reaction this is a duplicate of the reaction on line 2}]")
 }
@@ -154,7 +154,7 @@ func TestLongListOfLargeFormulas(t *testing.T) {
 }
 
 func TestWarnings(t *testing.T) {
-	m := mustRead(t, "species A = ?, A = ?\nR: A -> B ; k = 1\nR: B -> A")
+	m := mustRead(t, "species A = ?, A = ?\nR: A -> B ; k = 1\nR: B -> A\n")
 	expectPrinted(t, m.Warnings, "[{1:16 repeated species A is already declared on line 1}"+
 		" {2:9 undeclared species B isn't declared, so its reactions are unchecked}"+
 		" {3:1 repeated label the label R is already used on line 2}"+

@@ -77,7 +77,7 @@ R1 (balanced): +0.5 O, -0.25 O2
 }
 
 func TestAmountsAreNeverRounded(t *testing.T) {
-	expectRun(t, "species O, O2, O3\nunwritten O3\nR1: 2/6 O2 -> 100.0 O ; k = 1\nR2: O3 -> 1/2 O2 ; k = 1", nil, 0,
+	expectRun(t, "species O, O2, O3\nunwritten O3\nR1: 2/6 O2 -> 100.0 O ; k = 1\nR2: O3 -> 1/2 O2 ; k = 1\n", nil, 0,
 		"R1 (completed): +100 O, -1/3 O2, -298/9 O3 unwritten\nR2 (completed): +0.5 O2, -1 O3, +2/3 O3 unwritten\n", "")
 }
 
@@ -120,7 +120,7 @@ func TestTableAndTidyTextAgree(t *testing.T) {
 
 func TestVeryLongAmounts(t *testing.T) {
 	zeros := strings.Repeat("0", 100_000)
-	source := fmt.Sprintf("species A = ?, B = ?\nR: %s1%[1]s.0 A -> 1/4%[1]s B ; k = 1", zeros)
+	source := fmt.Sprintf("species A = ?, B = ?\nR: %s1%[1]s.0 A -> 1/4%[1]s B ; k = 1\n", zeros)
 	expectRun(t, source, nil, 0, fmt.Sprintf("R (unchecked): -1%s A, +0.%[1]s25 B\n", zeros), "")
 	expectRun(t, source, []string{"-tidy"}, 0,
 		fmt.Sprintf("species A = ?, B = ?\nR: 1%s A -> 0.%[1]s25 B ; k = 1\n", zeros), "")
@@ -134,7 +134,7 @@ func expectText(t *testing.T, got, want string) {
 }
 
 func TestTidy(t *testing.T) {
-	expectRun(t, "species O,O2\n2O->O2;k=1", []string{"-tidy"}, 0, "species O, O2\n2 O -> O2 ; k = 1\n", "")
+	expectRun(t, "species O,O2\n2O->O2;k=1\n", []string{"-tidy"}, 0, "species O, O2\n2 O -> O2 ; k = 1\n", "")
 }
 
 func TestMistakesPrintNoTable(t *testing.T) {
