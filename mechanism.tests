@@ -337,3 +337,25 @@ test "a comment with a mark and a line break is refused for the first of them" {
   expect mistakes_in("# \u{c}{mark}")
     == ["1:3: a line has to end in LF or CR LF, and not in U+000C"]
 }
+
+const cut_line = "O3 + NO -> NO2 + O2 ; k = 1.8e-1"
+const cut_short = "this line has no line end, so the text may be cut short"
+
+test "a last line with no line end is read, and I'm told that the text may be cut short" {
+  found = read(with_species("{each("", mark)}{cut_line}{each("", "\r")}"))
+  expect found.reactions.map(one => (one.balance, one.rate[0].value)) == [(:balanced, 0.18)]
+  expect found.warning_lines() == ["2:33: {cut_short}"]
+  expect read(found.tidy).warnings.is_empty()
+}
+
+test "a last line that's empty or only blanks needs no line end" {
+  ending = each("\n", "\r\n", "\n  ", "\n\r", "\n{mark}", "\n{mark} \t\r")
+  expect read(with_species(cut_line + ending)).warnings.is_empty()
+}
+
+test "any other last line needs a line end, just after its last byte" {
+  (last, column) = each(("# end", 6), ("# å \t", 7), ("species N2", 11), ("unwritten O2 \r", 14))
+  expect read(with_species("{cut_line}\n{last}")).warning_lines() == ["3:{column}: {cut_short}"]
+}
+
+expect read("#").warning_lines() == ["1:2: {cut_short}"]
