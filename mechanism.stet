@@ -120,6 +120,16 @@ export fn read(source: [u8]) -> Mechanism fails Unreadable {
     duplicates.warns_of_each_restyling(result.warnings, result.reactions)
   }
 
+  // A reaction was read up to its LF, or else there's a warning on its line.
+  claim if succeeds {
+    every one in result.reactions {
+      syntax.has_line_end(source, one.position.line)
+        or result.warnings.any(
+          found => found.kind == :missing_line_end and found.position.line == one.position.line
+        )
+    }
+  }
+
   lines = syntax.parse(source)
   prove every one in catalog.declarations_in(lines) { one.guesses_no_d_or_p() }
 

@@ -103,6 +103,8 @@ spec fn lines_of(source: [u8]) -> [[u8]] {
   ended.map(part => if part.last() == '\r' { part[..part.size - 1] } else { part })
 }
 
+pub spec fn has_line_end(source: [u8], number: Int) -> Bool { number < source.parts('\n').size }
+
 // Only a line that has nothing but whitespace before its comment is passed over, and no comment
 // hides what an editor shows as the next line, or what a mark shows to be the next file.
 spec fn Line.is_reading_of(self, bytes: [u8], number: Int) -> Bool {

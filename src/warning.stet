@@ -10,6 +10,7 @@ pub type WarningKind =
   | unbalanced
   | duplicate
   | likely_duplicate
+  | missing_line_end
 
 pub data Warning { position: Position, kind: WarningKind, message: Text }
 

@@ -357,6 +357,23 @@ test "a file with a byte order mark loses no reaction, wherever the one before i
   }
 }
 
+test "a text that's cut inside a line is refused, or has a warning at the cut" (
+  whole: Line,
+  last: Line,
+) {
+  before = whole.text()
+  text = last.text()
+  for size in max(0, text.size - 60)..text.size {
+    left = text.bytes[..size]
+    found = mechanism.read(concat([before, left])) catch _ { continue }
+    column = (left.strip_suffix("\r") else left).size + 1
+    expect found.warnings
+        .filter(one => one.kind == :missing_line_end)
+        .map(one => (one.position.line, one.position.column))
+      == if left.trim().is_empty() { [] } else { [(2, column)] }
+  }
+}
+
 const pieces: List<Text> = [
   "", " ", "\n", "#", "species ", ",", "=", "?", ":", "2", ".", "/", "E", "e1", "O", "(", ")", "+",
   "-", "->", ";", "k=1", "unwritten ",
