@@ -32,6 +32,8 @@
 15. A reaction that isn't open gets a warning whenever it repeats an earlier such reaction, even if
     only one of them shows its unwritten products.
 16. A list's `3.`, or the 13 of `13CO`, never reaches my solver as an amount.
+17. A text that's cut inside a reaction's line, after its first visible character, is refused or
+    gets a warning on that line.
 
 ## Other rules
 - The syntax is the one in README.md. It has no negative yields, ions or rate expressions, and they

@@ -101,6 +101,10 @@ that's used twice, a species that's declared twice or never, and one that's list
 unwritten. If any line can't be read, there's no table, and the error has the first mistake of each
 such line.
 
+A **missing line end** gets a warning too, since the text may be cut short, and `k = 1.8e-1` may
+have been `k = 1.8e-14`. That goes for any last line with no LF, unless it's empty or only blanks.
+The limit: a cut between lines can't be seen.
+
 The **tidy text** differs only in whitespace, in leaving out those marks, and in how amounts are
 written. Everything stays on its line, and terms keep their order and aren't merged.
 
@@ -196,6 +200,7 @@ three jobs that are only tested:
 - Each unbalanced reaction and each duplicate has a warning of that kind, on its line.
 - Each likely duplicate has a warning on its line, as a duplicate or a likely one. Which of the two
   it gets is only tested.
+- A reaction whose line has no LF has a warning of a missing line end on that line.
 
 **Proved of how one term is tidied:**
 - An amount of 1 is left out. Any other is written before the name, with exactly the value that was

@@ -132,6 +132,9 @@ export fn read(source: [u8]) -> Mechanism fails Unreadable {
 
   lines = syntax.parse(source)
   prove every one in catalog.declarations_in(lines) { one.guesses_no_d_or_p() }
+  prove every one in reaction.equations_in(lines) {
+    syntax.has_line_end(source, one.position.line) or syntax.stops_inside(source, one.position.line)
+  }
 
   var warnings = List<Warning>()
   (declared, clashes) = Catalog.declared_in(lines, edit warnings)
@@ -156,6 +159,11 @@ export fn read(source: [u8]) -> Mechanism fails Unreadable {
   warnings.append(reaction.warnings_about(reactions))
   about_repeats = duplicates.warnings_about(repeats, reactions, left_out.listed, known.species)
   warnings.extend(about_repeats)
+  if syntax.missing_line_end(source) is some(position) {
+    message = "this line has no line end, so the text may be cut short"
+    warnings.push(Warning { position, kind: :missing_line_end, message })
+  }
+
   warnings.sort_by(found => (found.position.line, found.position.column))
   proof duplicates.repeats_stay_warned_of(
     about_repeats, warnings, reactions, left_out.listed, known.species,

@@ -105,6 +105,13 @@ spec fn lines_of(source: [u8]) -> [[u8]] {
 
 pub spec fn has_line_end(source: [u8], number: Int) -> Bool { number < source.parts('\n').size }
 
+pub spec fn stops_inside(source: [u8], number: Int) -> Bool {
+  parts = source.parts('\n')
+  last = parts[parts.size - 1]
+  number == parts.size
+    and (last.strip_prefix([0xef, 0xbb, 0xbf]) else last).any(byte => not byte.is_space())
+}
+
 // Only a line that has nothing but whitespace before its comment is passed over, and no comment
 // hides what an editor shows as the next line, or what a mark shows to be the next file.
 spec fn Line.is_reading_of(self, bytes: [u8], number: Int) -> Bool {
@@ -142,6 +149,14 @@ pub fn parse(source: [u8]) -> List<Line> fails Unreadable {
       and every at, line in result { line.is_reading_of(lines_of(source)[at], at + 1) }
   }
 
+  claim if succeeds {
+    every line in result {
+      if line.statement is :reaction(Equation { position, .. }) {
+        has_line_end(source, position.line) or stops_inside(source, position.line)
+      }
+    }
+  }
+
   // A line is blamed exactly when it's bad in itself, whatever is on the others.
   claim succeeds == every at, bytes in lines_of(source) { is_readable(bytes, at + 1) }
   claim if fails unreadable { blames_each_bad_line(unreadable.mistakes, lines_of(source)) }
@@ -175,6 +190,19 @@ fn split_lines(source: [u8]) -> List<[u8]> {
   var lines = source.split('\n').list().map(line => line.strip_prefix(byte_order_mark) else line)
   if lines.last() is some([]) { _ = lines.pop() }
   lines.map(line => line.strip_suffix("\r") else line)
+}
+
+// Returns where the last line's end belongs, if that line has no LF and isn't blank.
+pub fn missing_line_end(source: [u8]) -> Position? {
+  claim every number: Int {
+    (result is some(end) and end.line == number) == stops_inside(source, number)
+  }
+
+  parts = source.split('\n').list()
+  last = parts[parts.size - 1]
+  line = last.strip_prefix(byte_order_mark) else last
+  if line.all(byte => byte.is_space()) { return none }
+  Position { line: parts.size, column: (line.strip_suffix("\r") else line).size + 1 }
 }
 
 fn parse_line(bytes: [u8], number: Int) -> Line fails ParseError {

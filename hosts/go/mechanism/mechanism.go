@@ -100,6 +100,7 @@ const (
 	UnbalancedAtoms   WarningKind = "unbalanced atoms"
 	DuplicateReaction WarningKind = "duplicate reaction"
 	LikelyDuplicate   WarningKind = "likely duplicate"
+	MissingLineEnd    WarningKind = "missing line end"
 )
 
 type Warning struct {

@@ -61,6 +61,7 @@ var warningKinds = map[C.mechanism_WarningKind]WarningKind{
 	C.mechanism_WarningKind_unbalanced:         UnbalancedAtoms,
 	C.mechanism_WarningKind_duplicate:          DuplicateReaction,
 	C.mechanism_WarningKind_likely_duplicate:   LikelyDuplicate,
+	C.mechanism_WarningKind_missing_line_end:   MissingLineEnd,
 }
 
 var balances = map[C.mechanism_Balance]Balance{

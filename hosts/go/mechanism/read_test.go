@@ -161,6 +161,12 @@ func TestWarnings(t *testing.T) {
 		" {3:1 missing rate this reaction has no rate}]")
 }
 
+func TestMissingLineEnd(t *testing.T) {
+	m := mustRead(t, "species O2, O3, NO, NO2\nO3 + NO -> NO2 + O2 ; k = 1.8e-1")
+	expectPrinted(t, m.Reactions[0].Rate, "[{k 1.8e-1 0.18}]")
+	expectPrinted(t, m.Warnings, "[{2:33 missing line end this line has no line end, so the text may be cut short}]")
+}
+
 func TestMistakes(t *testing.T) {
 	m, err := Read([]byte("A -> B +\nA -> B\n# caf\xe9\nA\x00 -> B"))
 	var unreadable *UnreadableError
