@@ -359,3 +359,16 @@ test "any other last line needs a line end, just after its last byte" {
 }
 
 expect read("#").warning_lines() == ["1:2: {cut_short}"]
+
+test "what README.md gives as the limits on amounts is read as it says" {
+  (typed, ingredients) = each(
+    ("3 O3", "3 O3"),
+    ("3.1 O3", "3.1 O3"),
+    ("3O2", "3 O2"),
+    ("7Be", "7 Be"),
+    ("0.2D+01 O", "0.2 D + 1 O"),
+  )
+
+  found = read("{typed} -> X\n")
+  expect found.spell(found.reactions[0].ingredients) == ingredients
+}

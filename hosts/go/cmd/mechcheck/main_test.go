@@ -169,3 +169,18 @@ func TestLargeMechanism(t *testing.T) {
 	expectRun(t, source.String(), nil, 0, want.String(),
 		fmt.Sprintf("FILE:%d:1: warning: this is a duplicate of the reaction on line 3\n", 2*count+2))
 }
+
+// Each reaction shows another amount of O2, and the last one's line has no end.
+func TestManyLikelyDuplicates(t *testing.T) {
+	const count = 50_000
+	var source, want, warnings strings.Builder
+	source.WriteString("species O2, O3, NO, NO2\nunwritten O2\nO3 + NO -> NO2 + O2 ; k = 1")
+	want.WriteString("line 3 (balanced): +1 O2, -1 O3, -1 NO, +1 NO2\n")
+	for n := 2; n <= count; n++ {
+		fmt.Fprintf(&source, "\nO3 + NO -> NO2 + %d O2 ; k = 1", n)
+		fmt.Fprintf(&want, "line %d (completed): +%d O2, -1 O3, -1 NO, +1 NO2, %d O2 unwritten\n", n+2, n, 1-n)
+		fmt.Fprintf(&warnings, "FILE:%d:1: warning: this is a likely duplicate of the reaction on line 3\n", n+2)
+	}
+	fmt.Fprintf(&warnings, "FILE:%d:34: warning: this line has no line end, so the text may be cut short\n", count+2)
+	expectRun(t, source.String(), nil, 0, want.String(), warnings.String())
+}
