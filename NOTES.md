@@ -1,12 +1,7 @@
 # Notes
 
 ## Open questions about the spec
-- **How should an amount be written if no decimal is exactly equal to it, such as 1/3?** The ticket
-  asks for plain decimals, but rounding would break rules 1 and 7. So it's a fraction in lowest
-  terms, in the tidy text and in mechcheck, and `2/6` becomes `1/3`.
-- **May the tidy text keep the 1 in `1 species -> X` and `1 unwritten -> X`?** The ticket leaves out
-  an amount of 1, but the line would then no longer be a reaction, which breaks rule 7. So it's
-  written as `1`, just where a name that's one of those two words would begin the line.
+None.
 
 ## Rules that must always hold
 1. My yields are never rounded: the table has exactly what I wrote, added up for each species.

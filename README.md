@@ -211,7 +211,9 @@ three jobs that are only tested:
 - The tidy text as a whole: that it means what the original did, keeps its comments, has its amounts
   in the style above, and doesn't change when it's tidied again. That includes putting the 1 back in
   `1 species -> X`.
-- The other kinds of warning, and that no warning is false.
+- That a list's `3.` and the 13 of `13CO` are refused.
+- The other kinds of warning, a missing line end after anything but a reaction, and that no warning
+  is false.
 - All columns and messages, and the lines given for clashing declarations and bad `unwritten` names.
 - That a name alone is refused for a count of 1, and that one with no D, P or count of 1 is never
   taken for a nickname.

@@ -1,5 +1,7 @@
 # Reviews
 
+The owner has since answered all eight questions below. README.md has today's rules and limits.
+
 ## 2027-01-07, at 280df7b
 **I found no bug.**
 
