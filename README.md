@@ -79,8 +79,9 @@ R5: ISOP + OH -> 2/3 RO2 + 0.35 HO2 ; A = 2.7e-11, E = -390
   point, as `3. O3 + NO -> NO2` does, so write `3:` for a label or `3` for an amount. Elsewhere `3.`
   is an amount. The limit: `3 O3` and `3.1 O3` are still amounts.
 - **An isotope's or an excited state's number** is refused. An amount that's only digits needs a
-  blank before its name, unless it's one digit from 2 to 9. So for `13CO` or `1O2`, write `13 CO`,
-  or a name such as `O2(1D)`. The limit: `3O2` and `7Be` are still amounts.
+  blank before its name, unless it's one digit from 2 to 9. So `13CO` and `1O2` need names that
+  begin with a letter, such as `CO_13` and `O2(1D)`, and thirteen of CO is `13 CO`. The limit: `3O2`
+  and `7Be` are still amounts.
 - **A rate** is a list of named numbers. What they mean is up to the solver.
 - **`M` and `hv`** are built in, as the third body and the photon. They count as having no atoms.
 - **One byte order mark** at the start of any line is ignored, and columns count after it. So files

@@ -90,7 +90,8 @@ proof fn lookup_keeps_a_reordering(
   )
 }
 
-// Only listed species have unwritten amounts, so two styles of a reaction are alike.
+// What holds of this module's `own` warnings holds of them all. That covers two styles of one
+// reaction too, since only listed species have unwritten amounts.
 pub proof fn repeats_stay_warned_of(
   own: [Warning],
   warnings: [Warning],
