@@ -1,21 +1,8 @@
 import ./src/side { Side }
+import ./tests/helpers { mistakes_in, warnings_in }
 
 fn Mechanism.spell(self, amounts: Side) -> Text {
   amounts.map((index, amount) => "{amount} {@species[index].name}").join(" + ")
-}
-
-fn Mechanism.warning_lines(self) -> List<Text> {
-  @warnings.map(found => "{found.position.line}:{found.position.column}: {found.message}")
-}
-
-fn mistakes_in(source: Str) -> List<Text> {
-  _ = read(source) catch unreadable {
-    return unreadable.mistakes.map(
-      bad => "{bad.position.line}:{bad.position.column}: {bad.message}"
-    )
-  }
-
-  []
 }
 
 test "a mechanism lists its species and reactions" {
@@ -45,7 +32,7 @@ test "an empty text is an empty mechanism" {
 test "an undeclared name is never taken for a formula, and is reported once" {
   found = read("species X = ?\nX -> ISOP ; k = 1\nISOP + M -> X + M ; k = 1\n")
   expect found.species[1] == Species { name: "ISOP", kind: :chemical, formula: none }
-  expect found.warning_lines() == ["2:6: ISOP isn't declared, so its reactions are unchecked"]
+  expect warnings_in(found) == ["2:6: ISOP isn't declared, so its reactions are unchecked"]
 }
 
 test "a nickname that stands alone is refused, and I'm asked for its formula" {
@@ -92,7 +79,7 @@ test "warnings come in the order of the text" {
 
     """)
 
-  expect found.warning_lines() == [
+  expect warnings_in(found) == [
     "1:1: this reaction has no rate",
     "2:1: the label R1 is already used on line 1",
     "3:30: A is already declared on line 3",
@@ -172,12 +159,12 @@ test "atoms are counted on each side, in exact fractions" {
 test "the smallest difference is unbalanced" {
   found = read("species O, O3\nO -> 0.3333333333333333333333333 O3 ; k = 1\n")
   expect found.reactions[0].balance == :unbalanced
-  expect found.warning_lines() == ["2:1: atoms don't balance: O 1 -> 0.9999999999999999999999999"]
+  expect warnings_in(found) == ["2:1: atoms don't balance: O 1 -> 0.9999999999999999999999999"]
 }
 
 test "an element on only one side is unbalanced, even if the atoms are as many" {
   found = read("species CO, NO\nCO -> NO ; k = 1\nhv -> NO ; k = 1\nCO + M -> ; k = 1\n")
-  expect found.warning_lines() == [
+  expect warnings_in(found) == [
     "2:1: atoms don't balance: C 1 -> 0, N 0 -> 1",
     "3:1: atoms don't balance: N 0 -> 1, O 0 -> 1",
     "4:1: atoms don't balance: C 1 -> 0, O 1 -> 0",
@@ -201,7 +188,7 @@ test "the same reaction is a duplicate however it's written" {
 
   found = read("2 A + B -> 0.5 C + 1/3 D ; k = 1\n{again}\nspecies A = ?, B = ?, C = ?, D = ?\n")
   expect found.duplicates == [Duplicate { reaction: 1, original: 0 }]
-  expect found.warning_lines() == ["2:1: this is a duplicate of the reaction on line 1"]
+  expect warnings_in(found) == ["2:1: this is a duplicate of the reaction on line 1"]
   expect found.changes.count(change => change.reaction == 1) == 4
 }
 
@@ -237,7 +224,7 @@ test "a reaction is a duplicate whether or not its third body is written on the 
 
     """)
 
-  expect found.warning_lines() == ["3:1: this is a duplicate of the reaction on line 2"]
+  expect warnings_in(found) == ["3:1: this is a duplicate of the reaction on line 2"]
   expect found.spell(found.reactions[1].products) == "1 M + 1 O3"
   expect found.changes.map(change => change.reaction) == [0, 0, 0, 1, 1, 1, 2, 2, 2]
 }
@@ -262,7 +249,7 @@ test "files that were saved with byte order marks can be joined" {
   source = "{mark}species O, O2\n{mark}# The second file.\n{mark}\n{mark}O + X -> O2 ; k = 1\n"
   found = read(source)
   expect found.reactions.map(one => (one.position.line, one.position.column)) == [(4, 1)]
-  expect found.warning_lines() == ["4:5: X isn't declared, so its reactions are unchecked"]
+  expect warnings_in(found) == ["4:5: X isn't declared, so its reactions are unchecked"]
   expect found == read(source.replace(mark, ""))
 }
 
@@ -344,7 +331,7 @@ const cut_short = "this line has no line end, so the text may be cut short"
 test "a last line with no line end is read, and I'm told that the text may be cut short" {
   found = read(with_species("{each("", mark)}{cut_line}{each("", "\r")}"))
   expect found.reactions.map(one => (one.balance, one.rate[0].value)) == [(:balanced, 0.18)]
-  expect found.warning_lines() == ["2:33: {cut_short}"]
+  expect warnings_in(found) == ["2:33: {cut_short}"]
   expect read(found.tidy).warnings.is_empty()
 }
 
@@ -355,10 +342,10 @@ test "a last line that's empty or only blanks needs no line end" {
 
 test "any other last line needs a line end, just after its last byte" {
   (last, column) = each(("# end", 6), ("# å \t", 7), ("species N2", 11), ("unwritten O2 \r", 14))
-  expect read(with_species("{cut_line}\n{last}")).warning_lines() == ["3:{column}: {cut_short}"]
+  expect warnings_in(read(with_species("{cut_line}\n{last}"))) == ["3:{column}: {cut_short}"]
 }
 
-expect read("#").warning_lines() == ["1:2: {cut_short}"]
+expect warnings_in(read("#")) == ["1:2: {cut_short}"]
 
 test "what README.md gives as the limits on amounts is read as it says" {
   (typed, ingredients) = each(

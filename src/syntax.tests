@@ -1,3 +1,5 @@
+import /tests/helpers { mistakes_in }
+
 fn equation(text: Str) -> Equation {
   [Line { statement: :reaction(found), .. }] = parse(text) else panic("expected one reaction")
   found
@@ -14,16 +16,6 @@ fn is_name(text: Str) -> Bool {
 
 fn spelled(terms: [Term]) -> Text {
   terms.map(term => "{term.amount} {term.name.text}").join(", ")
-}
-
-fn mistakes_in(source: [u8]) -> List<Text> {
-  _ = parse(source) catch unreadable {
-    return unreadable.mistakes.map(
-      bad => "{bad.position.line}:{bad.position.column}: {bad.message}"
-    )
-  }
-
-  []
 }
 
 test "a reaction has a label, two sides and a rate" {

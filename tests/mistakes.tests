@@ -2,6 +2,7 @@
 
 import /mechanism
 import ./drafts { Equation, Gap, Line, Substance, Term }
+import ./helpers { mistakes_in }
 
 // Each goes at the end of a reaction that has products and no rate. `offset` is where it shows.
 table Slip   | ending: Str | offset: Int | message: Str {
@@ -14,16 +15,8 @@ table Slip   | ending: Str | offset: Int | message: Str {
   lone_cr    | "#\rNO->"   | 1           | "a line has to end in LF or CR LF, and not in CR alone"
 }
 
-fn mistakes_in(source: Str) -> List<(Int, Int, Text)> {
-  _ = mechanism.read(source) catch unreadable {
-    return unreadable.mistakes.map(bad => (bad.position.line, bad.position.column, bad.message))
-  }
-
-  []
-}
-
 test "each bad line is located among good ones" (drafted: List<(Line, Slip?, Bool)>) {
-  var source = "", expected = List<(Int, Int, Text)>()
+  var source = "", expected = List<Text>()
   for at, (line, slip, has_mark) in drafted {
     if has_mark { source.add("\u{feff}") }
     if slip is some(one)
@@ -32,7 +25,7 @@ test "each bad line is located among good ones" (drafted: List<(Line, Slip?, Boo
       start = Line { ..line, statement: :reaction(Equation { ..equation, rate: [none; 3] }) }.code()
 
       source.add("{start}{one.ending}\n")
-      expected.push((at + 1, start.size + one.offset + 1, one.message))
+      expected.push("{at + 1}:{start.size + one.offset + 1}: {one.message}")
     } else {
       source.add(line.text())
     }
@@ -96,8 +89,8 @@ test "a mass number is refused wherever it stands, unless it's from 2 to 9" (
     (before, name_onward) = (text[..mention.column - 1], text[mention.column - 1..])
     for number in ["1", "{Int(mass) + 1}", "0{Int(mass) + 1}"] {
       is_amount = number.size == 1 and number != "1"
-      expect mistakes_in("{before}{number}{name_onward}").map(bad => bad.1)
-        == if is_amount { [] } else { [mention.column] }
+      expect mistakes_in("{before}{number}{name_onward}").map(bad => "{bad.cut(' ').0}")
+        == if is_amount { [] } else { ["1:{mention.column}:"] }
 
       // A blank makes any of them an amount.
       for blank in [" ", "\t"] {
@@ -108,12 +101,12 @@ test "a mass number is refused wherever it stands, unless it's from 2 to 9" (
 }
 
 test "each declaration that clashes with the first is located" (lines: List<Line>) {
-  var expected = List<(Int, Int, Text)>()
+  var expected = List<Text>()
   for mention in drafts.mentions_in(lines) {
     if mention.is_declaration and mention.substance is :oxygen | :excited | :lumped {
       message =
         "{mention.substance.spelling} is already declared on line 1, with a different formula"
-      expected.push((mention.line + 1, mention.column, message))
+      expected.push("{mention.line + 1}:{mention.column}: {message}")
     }
   }
 
@@ -121,17 +114,17 @@ test "each declaration that clashes with the first is located" (lines: List<Line
 }
 
 test "a declaration that clashes is only reported once every line parses" {
-  expect mistakes_in("species M = N2\nA -> B +") == [(2, 9, "expected a species")]
+  expect mistakes_in("species M = N2\nA -> B +") == ["2:9: expected a species"]
 }
 
 test "a name of one or two letters is only advised to get a formula if it can have one" {
   letters = "ABCDEFGHIJKLMNOPQRSTUVWXYZabcdefghijklmnopqrstuvwxyz".char_list()
   first = each(letters)
   for name in letters.map(second => "{first}{second}") + ["{first}"] {
-    [(_, _, message)] = mistakes_in("species {name}") else continue
+    [mistake] = mistakes_in("species {name}") else continue
     advice = "write `{name} = FORMULA` or `{name} = ?`"
     for formula in ["C5H8", "?"] {
-      expect (name, message.ends_with(advice))
+      expect (name, mistake.ends_with(advice))
         == (name, mistakes_in("species {name} = {formula}").is_empty())
     }
   }
@@ -186,8 +179,6 @@ fn expect_declared(name: Str, is_nickname: Bool) {
 
   advice = "write `{name} = FORMULA` or `{name} = ?`"
   mistakes = mistakes_in("species {name}")
-  expect (
-    name,
-    mistakes.map(((line, column, message)) => (line, column, message.ends_with(advice))),
-  ) == (name, [(1, 9, true)])
+  expect (name, mistakes.map(bad => bad.starts_with("1:9: ") and bad.ends_with(advice)))
+    == (name, [true])
 }

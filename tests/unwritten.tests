@@ -1,6 +1,7 @@
 // Examples of reactions that leave species out, by custom or as emissions and depositions.
 
 import /mechanism { Mechanism }
+import ./helpers { mistakes_in, warnings_in }
 
 const declarations = "species O, O2, O3, OH, HO2, H2O, H2, CO, CO2, CH4, CH3O2, HCHO, NO, NO2, NO3, N2O5, HNO3, RO2 = ?, ROOH = ?"
 
@@ -20,20 +21,6 @@ fn verdicts(found: Mechanism) -> List<Text> {
     amounts = one.unwritten.map((index, amount) => ", {amount} {found.species[index].name}")
     "{one.balance.name}{amounts.join("")}"
   })
-}
-
-fn warnings(found: Mechanism) -> List<Text> {
-  found.warnings.map(one => "{one.position.line}:{one.position.column}: {one.message}")
-}
-
-fn mistakes_in(lines: [Str]) -> List<Text> {
-  _ = read_lines(lines) catch unreadable {
-    return unreadable.mistakes.map(
-      bad => "{bad.position.line}:{bad.position.column}: {bad.message}"
-    )
-  }
-
-  []
 }
 
 fn atom_counts(found: Mechanism) -> List<Text> {
@@ -83,7 +70,7 @@ test "a reaction is completed by what's unwritten, and only a slip gets a warnin
     "unbalanced",
   ]
 
-  expect warnings(found) == ["8:1: atoms don't balance: N 2 -> 1, O 4 -> 2"]
+  expect warnings_in(found) == ["8:1: atoms don't balance: N 2 -> 1, O 4 -> 2"]
   expect atom_counts(found) == ["N 1 1", "O 4 2"]
 }
 
@@ -134,7 +121,7 @@ test "unwritten amounts stay out of the table and the duplicates" {
   ])
 
   expect verdicts(found) == ["completed, 1 O2", "balanced", "completed, 1 O2"]
-  expect warnings(found) == [
+  expect warnings_in(found) == [
     "3:1: this is a likely duplicate of the reaction on line 2",
     "4:1: this is a duplicate of the reaction on line 2",
     "6:11: O2 is already listed as unwritten on line 5",
@@ -155,7 +142,7 @@ test "a reaction that's repeated with other unwritten products is a likely dupli
   ]
 
   found = read_lines(reactions + [air])
-  expect warnings(found) == [
+  expect warnings_in(found) == [
     "3:1: this is a likely duplicate of the reaction on line 2",
     "4:1: this is a duplicate of the reaction on line 3",
     "6:1: this is a likely duplicate of the reaction on line 5",
@@ -215,16 +202,18 @@ test "a name that can't be listed is refused, and I'm told why" {
     ("-hv", "12: hv is built in, so it can't be listed as unwritten"),
   )
 
-  expect mistakes_in(["unwritten {list}"]) == ["2:{expected}"]
+  expect mistakes_in(text_of(["unwritten {list}"])) == ["2:{expected}"]
 }
 
 test "a name that a reaction uses is still undeclared" {
-  expect mistakes_in(["N2 + O -> N2", "unwritten N2"])
+  expect mistakes_in(text_of(["N2 + O -> N2", "unwritten N2"]))
     == ["3:11: N2 isn't declared, so it can't be listed as unwritten"]
 }
 
 test "bad listings and clashing declarations are reported together, in order" {
-  expect mistakes_in(["unwritten O2, N2", "species O2 = N2", "unwritten X, N2, X", "species X = O"])
+  expect mistakes_in(text_of([
+    "unwritten O2, N2", "species O2 = N2", "unwritten X, N2, X", "species X = O",
+  ]))
     == [
       "2:15: N2 isn't declared, so it can't be listed as unwritten",
       "3:9: O2 is already declared on line 1, with a different formula",
@@ -234,12 +223,12 @@ test "bad listings and clashing declarations are reported together, in order" {
 }
 
 test "a bad listing is only reported once every line parses" {
-  expect mistakes_in(["unwritten M", "unwritten"]) == ["3:10: expected a species"]
+  expect mistakes_in(text_of(["unwritten M", "unwritten"])) == ["3:10: expected a species"]
 }
 
 test "listing a name again with the same sign only gets a warning" {
   found = read_lines(["unwritten O2, +CO2", "unwritten +CO2, O2"])
-  expect warnings(found) == [
+  expect warnings_in(found) == [
     "3:12: CO2 is already listed as unwritten on line 2",
     "3:17: O2 is already listed as unwritten on line 2",
   ]
