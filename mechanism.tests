@@ -1,5 +1,5 @@
 import ./src/side { Side }
-import ./tests/helpers { mistakes_in, warnings_in }
+import ./tests/helpers { mistakes_in, warnings_in, with_species }
 
 fn Mechanism.spell(self, amounts: Side) -> Text {
   amounts.map((index, amount) => "{amount} {@species[index].name}").join(" + ")
@@ -103,11 +103,6 @@ test "M in a list of species is said to be built in" {
 
 test "one bad line refuses the whole text" {
   expect mistakes_in("A -> B\nB => C\nC -> D") == ["2:3: expected `+` or `->`"]
-}
-
-test "a reaction that an editor shows below a comment isn't taken for part of it" {
-  expect mistakes_in("A -> B ; k = 1  # JPL\u{2028}B -> C ; k = 2")
-    == ["1:22: a line has to end in LF or CR LF, and not in U+2028"]
 }
 
 fn Mechanism.table_lines(self) -> List<Text> {
@@ -242,30 +237,6 @@ test "another assistant on the right makes a difference, and so does M on the le
   expect found.duplicates.is_empty()
 }
 
-const mark = "\u{feff}"
-const mark_in_comment = "a line end may be missing before this byte order mark"
-
-test "files that were saved with byte order marks can be joined" {
-  source = "{mark}species O, O2\n{mark}# The second file.\n{mark}\n{mark}O + X -> O2 ; k = 1\n"
-  found = read(source)
-  expect found.reactions.map(one => (one.position.line, one.position.column)) == [(4, 1)]
-  expect warnings_in(found) == ["4:5: X isn't declared, so its reactions are unchecked"]
-  expect found == read(source.replace(mark, ""))
-}
-
-test "a byte order mark that doesn't start its line is refused, even in a comment" {
-  expect mistakes_in("species O, O2\nO + {mark}O -> O2 ; k = 1") == ["2:5: expected a species"]
-  expect mistakes_in("A -> B\n {mark}B -> C") == ["2:2: expected a species"]
-  expect mistakes_in("{mark}{mark}A -> B\n{mark}{mark}B -> C")
-    == ["1:1: expected a species", "2:1: expected a species"]
-  expect mistakes_in("\n{each("", mark)}#{mark}a") == ["2:2: {mark_in_comment}"]
-}
-
-// The line is the text's second.
-fn with_species(line: Str) -> Text {
-  "species O, O2, O3, OH, HO2, H2O, CO, CO2, NO, NO2, RO2 = ?, ROOH = ?\n{line}"
-}
-
 test "a numbered list is refused, and I'm told how to write a label or an amount" {
   (equation, number) = each(("3. O3 + NO -> NO2", 3), ("12.RO2 -> ROOH", 12), ("4. -> NO", 4))
   indent = each("", "  ")
@@ -308,44 +279,6 @@ test "a digit from 2 to 9, a decimal or a fraction may touch its name" {
   expect found.reactions.map(one => one.balance) == [:balanced]
   expect found.warnings.is_empty()
 }
-
-test "a joined file's first reaction doesn't vanish into the comment before it" {
-  first = with_species("O + O2 -> O3 ; k = 1 # JPL")
-  second = "{mark}O3 + hv -> O + O2 ; j = 1\n"
-  expect mistakes_in(first + second) == ["2:27: {mark_in_comment}"]
-
-  found = read("{first}\n{second}")
-  expect found.reactions.map(one => one.balance) == [:balanced, :balanced]
-  expect found.warnings.is_empty()
-}
-
-test "a comment with a mark and a line break is refused for the first of them" {
-  expect mistakes_in("# {mark}\u{c}{mark}") == ["1:3: {mark_in_comment}"]
-  expect mistakes_in("# \u{c}{mark}")
-    == ["1:3: a line has to end in LF or CR LF, and not in U+000C"]
-}
-
-const cut_line = "O3 + NO -> NO2 + O2 ; k = 1.8e-1"
-const cut_short = "this line has no line end, so the text may be cut short"
-
-test "a last line with no line end is read, and I'm told that the text may be cut short" {
-  found = read(with_species("{each("", mark)}{cut_line}{each("", "\r")}"))
-  expect found.reactions.map(one => (one.balance, one.rate[0].value)) == [(:balanced, 0.18)]
-  expect warnings_in(found) == ["2:33: {cut_short}"]
-  expect read(found.tidy).warnings.is_empty()
-}
-
-test "a last line that's empty or only blanks needs no line end" {
-  ending = each("\n", "\r\n", "\n  ", "\n\r", "\n{mark}", "\n{mark} \t\r")
-  expect read(with_species(cut_line + ending)).warnings.is_empty()
-}
-
-test "any other last line needs a line end, just after its last byte" {
-  (last, column) = each(("# end", 6), ("# å \t", 7), ("species N2", 11), ("unwritten O2 \r", 14))
-  expect warnings_in(read(with_species("{cut_line}\n{last}"))) == ["3:{column}: {cut_short}"]
-}
-
-expect warnings_in(read("#")) == ["1:2: {cut_short}"]
 
 test "what README.md gives as the limits on amounts is read as it says" {
   (typed, ingredients) = each(

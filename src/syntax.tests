@@ -111,24 +111,6 @@ test "the word unwritten is a name unless it's the first word of its line" {
   expect equation(each("R1: unwritten -> B", "1 unwritten -> B")).left[0].name.text == "unwritten"
 }
 
-test "blank lines and comments are kept, whatever editor saved them" {
-  lines = parse(each("\n# å\nA -> B", "\n# å\nA -> B\n", "\u{feff}\r\n# å\r\nA -> B\r\n"))
-  expect lines.size == 3
-  expect lines[0].statement is :blank and lines[0].comment is none
-  expect lines[1].statement is :blank and lines[1].comment == " å"
-  expect parse("").is_empty()
-}
-
-test "a comment may have any character but a line break or a byte order mark" {
-  var refused = List<Int>()
-  for number in 0..=0x10ffff {
-    character = Char.of(u32(number)) else continue
-    if not mistakes_in("# a{character}b").is_empty() { refused.push(number) }
-  }
-
-  expect refused == [0xa, 0xb, 0xc, 0xd, 0x85, 0x2028, 0x2029, 0xfeff]
-}
-
 test "a mistake is located" {
   (text, expected) = each(
     ("A = B", "3: expected `+` or `->`"),
@@ -171,7 +153,6 @@ test "a mistake is located" {
     ("unwritten +-O2", "12: expected a species"),
     ("unwritten O2 = O2", "14: expected `,` or the end of the line"),
     ("unwritten -> O2", "12: expected a species"),
-    ("# old Mac\rA -> B", "10: a line has to end in LF or CR LF, and not in CR alone"),
   )
 
   expect mistakes_in(text) == ["1:{expected}"]

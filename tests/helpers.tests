@@ -1,7 +1,12 @@
-// Writes out what was read as text, for tests to compare.
+// Builds the texts of examples, and writes out what was read from them for tests to compare.
 
 import /mechanism { Mechanism }
 import /src/syntax { Position }
+
+// What follows the declarations begins on line 2.
+pub fn with_species(rest: Str) -> Text {
+  "species O, O2, O3, OH, HO2, H2O, CO, CO2, NO, NO2, RO2 = ?, ROOH = ?\n{rest}"
+}
 
 fn located(position: Position, message: Str) -> Text {
   "{position.line}:{position.column}: {message}"

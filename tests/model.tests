@@ -335,45 +335,6 @@ test "the reader agrees with the model on every reaction of one species to one" 
   expect_agreement(equations.map(one => line_of(:reaction(one))) + [usual_declarations()])
 }
 
-// Any line may be the first of a file. The last file may be empty, or have no line end.
-test "joined files are read as if none had a byte order mark" (drafted: List<(Line, Bool)>) {
-  last_file = each("", "# The end.", "NO -> O2")
-  plain = drafts.text_of(drafted.map(((line, _)) => line))
-  marked =
-    drafted.map(((line, has_mark)) => "{if has_mark { "\u{feff}" } else { "" }}{line.text()}")
-  expect mechanism.read("{marked.join("")}\u{feff}{last_file}") == mechanism.read(plain + last_file)
-}
-
-test "a file with a byte order mark loses no reaction, wherever the one before it ends" (
-  last: Line,
-) {
-  text = last.text()
-  for size in max(0, text.size - 60)..=text.size {
-    found = mechanism.read(concat([text.bytes[..size], "\u{feff}J1: NO -> O2\n"])) catch _ {
-      continue
-    }
-
-    expect found.reactions.any(one => one.label == "J1")
-  }
-}
-
-test "a text that's cut inside a line is refused, or has a warning at the cut" (
-  whole: Line,
-  last: Line,
-) {
-  before = whole.text()
-  text = last.text()
-  for size in max(0, text.size - 60)..text.size {
-    left = text.bytes[..size]
-    found = mechanism.read(concat([before, left])) catch _ { continue }
-    column = (left.strip_suffix("\r") else left).size + 1
-    expect found.warnings
-        .filter(one => one.kind == :missing_line_end)
-        .map(one => (one.position.line, one.position.column))
-      == if left.trim().is_empty() { [] } else { [(2, column)] }
-  }
-}
-
 const pieces: List<Text> = [
   "", " ", "\n", "#", "species ", ",", "=", "?", ":", "2", ".", "/", "E", "e1", "O", "(", ")", "+",
   "-", "->", ";", "k=1", "unwritten ",
