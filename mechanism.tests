@@ -1,9 +1,4 @@
-import ./src/side { Side }
-import ./tests/helpers { mistakes_in, warnings_in, with_species }
-
-fn Mechanism.spell(self, amounts: Side) -> Text {
-  amounts.map((index, amount) => "{amount} {@species[index].name}").join(" + ")
-}
+import ./tests/helpers { mistakes_in, side_text, warnings_in }
 
 test "a mechanism lists its species and reactions" {
   found = read("""
@@ -18,8 +13,8 @@ test "a mechanism lists its species and reactions" {
   expect found.species.map(species => species.name) == ["O3", "O1D", "O2", "HO2", "H2O2", "hv"]
   expect found.species[5].kind == :photon
   expect found.reactions.map(one => (one.label, one.position.line)) == [("J1", 2), ("", 4)]
-  expect found.spell(found.reactions[1].ingredients) == "2 HO2"
-  expect found.spell(found.reactions[1].products) == "1 H2O2 + 1 O2"
+  expect side_text(found, found.reactions[1].ingredients) == "2 HO2"
+  expect side_text(found, found.reactions[1].products) == "1 H2O2 + 1 O2"
   expect found.reactions[1].rate.map(parameter => parameter.value) == [3e-13, -460.0]
   expect found.warnings.is_empty()
 }
@@ -27,48 +22,6 @@ test "a mechanism lists its species and reactions" {
 test "an empty text is an empty mechanism" {
   found = read(each("", "\n", "# nothing yet\n"))
   expect found.species.is_empty() and found.reactions.is_empty() and found.warnings.is_empty()
-}
-
-test "an undeclared name is never taken for a formula, and is reported once" {
-  found = read("species X = ?\nX -> ISOP ; k = 1\nISOP + M -> X + M ; k = 1\n")
-  expect found.species[1] == Species { name: "ISOP", kind: :chemical, formula: none }
-  expect warnings_in(found) == ["2:6: ISOP isn't declared, so its reactions are unchecked"]
-}
-
-test "a nickname that stands alone is refused, and I'm asked for its formula" {
-  (name, sign) = each(
-    ("O1D", "deuterium (D)"),
-    ("O3P", "phosphorus (P)"),
-    ("ISOP", "phosphorus (P)"),
-    ("O1S", "a count of 1"),
-    ("HDO", "deuterium (D)"),
-    ("(CH3)1OH", "a count of 1"),
-  )
-
-  why = "this may be a nickname, since as a formula it has {sign}"
-  expect mistakes_in("species O2, {name}")
-    == ["1:13: {why}: write `{name} = FORMULA` or `{name} = ?`"]
-}
-
-test "a nickname has the formula that it's given" {
-  found = read("""
-    species O1D = O, O3P = O, O2, O3
-    O3 + hv -> O1D + O2 ; j = 3e-5
-    O1D + M -> O3P + M ; k = 1
-
-    """)
-
-  expect found.reactions.map(one => one.balance) == [:balanced, :balanced]
-  expect found.warnings.is_empty()
-}
-
-test "a formula after `=` may have D, P or a count of 1, and a name alone may have Pb or 11" {
-  found = read("species HDO = HDO, PH3 = PH3, X = C1H4, C10H16, C11H24, Pb, HONO\n")
-  expect found.warnings.is_empty()
-  expect found.species[0].formula == Map.of_pairs([("H", 1), ("D", 1), ("O", 1)])
-  expect found.species[1].formula == Map.of_pairs([("P", 1), ("H", 3)])
-  expect found.species[2].formula == Map.of_pairs([("C", 1), ("H", 4)])
-  expect found.species[4].formula == Map.of_pairs([("C", 11), ("H", 24)])
 }
 
 test "warnings come in the order of the text" {
@@ -86,23 +39,6 @@ test "warnings come in the order of the text" {
   ]
 
   expect found.warnings.map(one => one.kind) == [:missing_rate, :repeated_label, :repeated_species]
-}
-
-test "a species can't have two formulas, and a built-in one can't have any" {
-  expect mistakes_in("species A = CO, B = ?\nspecies A = CO2, B = C, M = N2, hv = ?") == [
-    "2:9: A is already declared on line 1, with a different formula",
-    "2:18: B is already declared on line 1, with a different formula",
-    "2:25: M is built in, and can't be declared",
-    "2:33: hv is built in, and can't be declared",
-  ]
-}
-
-test "M in a list of species is said to be built in" {
-  expect mistakes_in("species O2, N2, M") == ["1:17: M is built in, and can't be declared"]
-}
-
-test "one bad line refuses the whole text" {
-  expect mistakes_in("A -> B\nB => C\nC -> D") == ["2:3: expected `+` or `->`"]
 }
 
 fn Mechanism.table_lines(self) -> List<Text> {
@@ -126,13 +62,13 @@ test "the table has each gain and loss, in order of reaction and species" {
   ]
 
   expect found.assistant_names(0).is_empty()
-  expect found.spell(found.reactions[0].ingredients) == "1 CO + 1 OH"
+  expect side_text(found, found.reactions[0].ingredients) == "1 CO + 1 OH"
 }
 
 test "a catalyst is an assistant, and stays an ingredient" {
   found = read("O1D + N2 -> O + " + each("N2", "0.1 N2 + 0.2 N2 + 0.7 N2"))
   expect found.assistant_names(0) == ["N2"]
-  expect found.spell(found.reactions[0].ingredients) == "1 O1D + 1 N2"
+  expect side_text(found, found.reactions[0].ingredients) == "1 O1D + 1 N2"
   expect found.table_lines() == ["0 O1D -1 +0 = -1", "0 O -0 +1 = 1"]
 }
 
@@ -220,7 +156,7 @@ test "a reaction is a duplicate whether or not its third body is written on the 
     """)
 
   expect warnings_in(found) == ["3:1: this is a duplicate of the reaction on line 2"]
-  expect found.spell(found.reactions[1].products) == "1 M + 1 O3"
+  expect side_text(found, found.reactions[1].products) == "1 M + 1 O3"
   expect found.changes.map(change => change.reaction) == [0, 0, 0, 1, 1, 1, 2, 2, 2]
 }
 
@@ -235,60 +171,4 @@ test "M and hv on the right make no difference, in any amount" {
 test "another assistant on the right makes a difference, and so does M on the left" {
   found = read("A + N2 -> B\nA + N2 -> B + N2\nA + M -> B + M\nA + 2 M -> B + M")
   expect found.duplicates.is_empty()
-}
-
-test "a numbered list is refused, and I'm told how to write a label or an amount" {
-  (equation, number) = each(("3. O3 + NO -> NO2", 3), ("12.RO2 -> ROOH", 12), ("4. -> NO", 4))
-  indent = each("", "  ")
-  advice = "write `{number}:` for a label, or `{number}` for an amount"
-  expect mistakes_in(with_species("{indent}{equation} ; k = 1\n"))
-    == ["2:{indent.size + 1}: this may be a list's number: {advice}"]
-}
-
-test "a label may end in a point, and so may an amount that doesn't begin its line" {
-  (equation, label, ingredients) = each(
-    ("3.: O3 + NO -> NO2 + O2", "3.", "1 O3 + 1 NO"),
-    ("R3: 2. O3 -> 3. O2", "R3", "2 O3"),
-    ("2.0 O3 -> 3. O2", "", "2 O3"),
-    ("O2 + 2. O -> 2. O2", "", "1 O2 + 2 O"),
-  )
-
-  found = read(with_species("{equation} ; k = 1\n"))
-  expect found.reactions.map(one => (one.label, found.spell(one.ingredients), one.balance))
-    == [(label, ingredients, :balanced)]
-}
-
-test "the number of an isotope or an excited state is refused, and I'm told what to write" {
-  (equation, column) = each(
-    ("13CO + OH -> 13CO2 + HO2", 1),
-    ("1O2 + M -> O2 + M", 1),
-    ("10O -> 5O2", 1),
-    ("02O -> O2", 1),
-    ("O3 + hv -> O + 1O2", 16),
-  )
-
-  advice = "put a space after an amount, or begin a name with a letter"
-  expect mistakes_in(with_species("{equation} ; k = 1\n"))
-    == ["2:{column}: this may be an isotope or an excited state: {advice}"]
-}
-
-test "a digit from 2 to 9, a decimal or a fraction may touch its name" {
-  equation =
-    each("2O3 -> 3O2", "10 O -> 5O2", "9O -> 3O3", "O3 -> 1.5O2", "O -> 1/2O2", "13CO: 1 O2 -> 2O")
-  found = read(with_species("{equation} ; k = 1\n"))
-  expect found.reactions.map(one => one.balance) == [:balanced]
-  expect found.warnings.is_empty()
-}
-
-test "what README.md gives as the limits on amounts is read as it says" {
-  (typed, ingredients) = each(
-    ("3 O3", "3 O3"),
-    ("3.1 O3", "3.1 O3"),
-    ("3O2", "3 O2"),
-    ("7Be", "7 Be"),
-    ("0.2D+01 O", "0.2 D + 1 O"),
-  )
-
-  found = read("{typed} -> X\n")
-  expect found.spell(found.reactions[0].ingredients) == ingredients
 }

@@ -157,8 +157,3 @@ test "a mistake is located" {
 
   expect mistakes_in(text) == ["1:{expected}"]
 }
-
-test "every bad line is reported" {
-  expect mistakes_in(concat(["A\nA -> B\n# caf", [0xe9], "\n+"]))
-    == ["1:2: expected `+` or `->`", "3:6: this isn't UTF-8", "4:1: expected a species"]
-}

@@ -1,6 +1,7 @@
 // Builds the texts of examples, and writes out what was read from them for tests to compare.
 
 import /mechanism { Mechanism }
+import /src/side { Side }
 import /src/syntax { Position }
 
 // What follows the declarations begins on line 2.
@@ -23,4 +24,8 @@ pub fn mistakes_in(source: [u8]) -> List<Text> {
   }
 
   []
+}
+
+pub fn side_text(found: Mechanism, amounts: Side) -> Text {
+  amounts.map((index, amount) => "{amount} {found.species[index].name}").join(" + ")
 }
