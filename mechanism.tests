@@ -77,98 +77,3 @@ test "M and hv are never gained or lost" {
   expect found.assistant_names(0) == ["M", "hv"]
   expect found.table_lines() == ["0 A -1 +0 = -1", "0 B -0 +1 = 1"]
 }
-
-test "atoms are counted on each side, in exact fractions" {
-  found =
-    read("species O3, O2, CH4\nCH4 + 1/3 O3 + hv + M -> 0.1 O2 + 0.2 O2 + 0.2 O2 + CH4 ; k = 1\n")
-  expect found.reactions[0].balance == :balanced
-  expect found.reactions[0].atoms.map(count => "{count.element} {count.left} {count.right}")
-    == ["C 1 1", "H 4 4", "O 1 1"]
-  expect found.warnings.is_empty()
-}
-
-test "the smallest difference is unbalanced" {
-  found = read("species O, O3\nO -> 0.3333333333333333333333333 O3 ; k = 1\n")
-  expect found.reactions[0].balance == :unbalanced
-  expect warnings_in(found) == ["2:1: atoms don't balance: O 1 -> 0.9999999999999999999999999"]
-}
-
-test "an element on only one side is unbalanced, even if the atoms are as many" {
-  found = read("species CO, NO\nCO -> NO ; k = 1\nhv -> NO ; k = 1\nCO + M -> ; k = 1\n")
-  expect warnings_in(found) == [
-    "2:1: atoms don't balance: C 1 -> 0, N 0 -> 1",
-    "3:1: atoms don't balance: N 0 -> 1, O 0 -> 1",
-    "4:1: atoms don't balance: C 1 -> 0, O 1 -> 0",
-  ]
-}
-
-test "an unspecified formula makes a reaction unchecked, wherever it stands" {
-  equation = each("X -> NO", "NO -> NO + X", "NO + X -> NO + X", "X -> X")
-  found = read("species NO{each(", X = ?", "")}\n{equation} ; k = 1\nNO -> NO ; k = 1\n")
-  expect found.reactions.map(one => one.balance) == [:unchecked, :balanced]
-  expect found.reactions[0].atoms.is_empty()
-  expect found.warnings.all(one => one.kind == :undeclared_species)
-}
-
-test "the same reaction is a duplicate however it's written" {
-  again = each(
-    "B + 2 A -> 1/3 D + 0.5 C ; k = 1",
-    "A + B + A -> 2/6 D + .50 C ; k = 1",
-    "other: 2A+B->0.2C+1/3D+0.3C ; j = 2",
-  )
-
-  found = read("2 A + B -> 0.5 C + 1/3 D ; k = 1\n{again}\nspecies A = ?, B = ?, C = ?, D = ?\n")
-  expect found.duplicates == [Duplicate { reaction: 1, original: 0 }]
-  expect warnings_in(found) == ["2:1: this is a duplicate of the reaction on line 1"]
-  expect found.changes.count(change => change.reaction == 1) == 4
-}
-
-test "reactions with the same net effect or the same species aren't duplicates" {
-  other = each(
-    "C -> A + B",
-    "A -> B + C",
-    "2 A + 2 B -> 2 C",
-    "A + B -> 1.00000000000000000000001 C",
-    "A + B + M -> C + M",
-    "A + B + hv -> C",
-    "A + B + D -> C + D",
-    "a + B -> C",
-  )
-
-  expect read("A + B -> C\n{other}").duplicates.is_empty()
-}
-
-test "every repeat points to the first" {
-  expect read("X -> Y\nA + B ->\nB + A ->\nX -> Y\nA + B ->").duplicates == [
-    Duplicate { reaction: 2, original: 1 },
-    Duplicate { reaction: 3, original: 0 },
-    Duplicate { reaction: 4, original: 1 },
-  ]
-}
-
-test "a reaction is a duplicate whether or not its third body is written on the right" {
-  found = read("""
-    species O, O2, O3
-    O + O2 + M -> O3 ; k = 1
-    M + O2 + O -> M + O3 ; k = 2
-    O + O2 -> O3 ; k = 3
-
-    """)
-
-  expect warnings_in(found) == ["3:1: this is a duplicate of the reaction on line 2"]
-  expect side_text(found, found.reactions[1].products) == "1 M + 1 O3"
-  expect found.changes.map(change => change.reaction) == [0, 0, 0, 1, 1, 1, 2, 2, 2]
-}
-
-test "M and hv on the right make no difference, in any amount" {
-  expect read("A + hv -> B + hv\nA -> B\nA + hv -> B\nA -> B + 2 M\nA -> hv + B").duplicates == [
-    Duplicate { reaction: 2, original: 0 },
-    Duplicate { reaction: 3, original: 1 },
-    Duplicate { reaction: 4, original: 1 },
-  ]
-}
-
-test "another assistant on the right makes a difference, and so does M on the left" {
-  found = read("A + N2 -> B\nA + N2 -> B + N2\nA + M -> B + M\nA + 2 M -> B + M")
-  expect found.duplicates.is_empty()
-}

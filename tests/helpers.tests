@@ -9,6 +9,18 @@ pub fn with_species(rest: Str) -> Text {
   "species O, O2, O3, OH, HO2, H2O, CO, CO2, NO, NO2, RO2 = ?, ROOH = ?\n{rest}"
 }
 
+const more_species = "species O, O2, O3, OH, HO2, H2O, H2, CO, CO2, CH4, CH3O2, HCHO, NO, NO2, NO3, N2O5, HNO3, RO2 = ?, ROOH = ?"
+
+pub const air = "unwritten O2, H2O, +CO2"
+
+// The lines come after the declarations, so the first is line 2. Each reaction is given a rate.
+pub fn text_of(lines: [Str]) -> Text {
+  rated = lines.map(line => if line.contains("->") { "{line} ; k = 1" } else { "{line}" })
+  "{more_species}\n{rated.join("\n")}\n"
+}
+
+pub fn read_lines(lines: [Str]) -> Mechanism { mechanism.read(text_of(lines)) }
+
 fn located(position: Position, message: Str) -> Text {
   "{position.line}:{position.column}: {message}"
 }
@@ -28,4 +40,12 @@ pub fn mistakes_in(source: [u8]) -> List<Text> {
 
 pub fn side_text(found: Mechanism, amounts: Side) -> Text {
   amounts.map((index, amount) => "{amount} {found.species[index].name}").join(" + ")
+}
+
+// Each reaction's verdict, followed by its unwritten amounts.
+pub fn verdicts(found: Mechanism) -> List<Text> {
+  found.reactions.map(one => {
+    amounts = one.unwritten.map((index, amount) => ", {amount} {found.species[index].name}")
+    "{one.balance.name}{amounts.join("")}"
+  })
 }

@@ -1,10 +1,11 @@
-// Compares the verdicts on generated reactions, under generated lists of unwritten species, with a
-// plain model of the rules. The model uses Cramer's rule, so it shares no method with the reader.
+// A plain model of all that `unwritten` lines decide: which listings are refused, each reaction's
+// verdict, and which reactions are likely duplicates. It uses Cramer's rule, so it shares no method
+// with the reader. unwritten.tests, verdicts.tests and duplicates.tests compare the two.
 
 import /mechanism { Mechanism }
 
 // In the order of their declarations. Many can be made from others, as O3 and H2 can.
-table Gas     | spelling: Str | c: Int | h: Int | n: Int | o: Int {
+pub table Gas | spelling: Str | c: Int | h: Int | n: Int | o: Int {
   hydroxyl    | "OH"          | 0      | 1      | 0      | 1
   oxygen      | "O2"          | 0      | 0      | 0      | 2
   methane     | "CH4"         | 1      | 4      | 0      | 0
@@ -17,24 +18,24 @@ table Gas     | spelling: Str | c: Int | h: Int | n: Int | o: Int {
 
 fn Gas.atoms(self) -> List<Int> { [@c, @h, @n, @o] }
 
-table Sign | spelling: Str | may_be_made: Bool | may_be_used_up: Bool {
-  either   | ""            | true              | true
-  plus     | "+"           | true              | false
-  minus    | "-"           | false             | true
+pub table Sign | spelling: Str | may_be_made: Bool | may_be_used_up: Bool {
+  either       | ""            | true              | true
+  plus         | "+"           | true              | false
+  minus        | "-"           | false             | true
 }
 
-data Listing { gas: Gas, sign: Sign }
+pub data Listing { gas: Gas, sign: Sign }
 
-table Amount | sixths: Int {
-  one        | 6
-  two        | 12
-  half       | 3
-  third      | 2
+pub table Amount | sixths: Int {
+  one            | 6
+  two            | 12
+  half           | 3
+  third          | 2
 }
 
-data Term { amount: Amount, gas: Gas }
-type Terms = List<Term> where it.size <= 3
-data Equation { left: Terms, right: Terms } where left.size + right.size > 0
+pub data Term { amount: Amount, gas: Gas }
+pub type Terms = List<Term> where it.size <= 3
+pub data Equation { left: Terms, right: Terms } where left.size + right.size > 0
 
 fn sixths(terms: [Term], gas: Gas) -> Int {
   terms.filter(term => term.gas == gas).sum(term => term.amount.sixths)
@@ -134,7 +135,7 @@ fn totals(equation: Equation, products: [Gas]) -> List<Int> {
 }
 
 // Sorts listings into those that count, and the places of the repeats and of the mistakes.
-fn sort_out(listings: [Listing]) -> (List<Listing>, List<Size>, List<Size>) {
+pub fn sort_out(listings: [Listing]) -> (List<Listing>, List<Size>, List<Size>) {
   var listed = List<Listing>(), repeats = List<Size>(), mistakes = List<Size>()
   for at, listing in listings {
     if listings[..at].first_where(one => one.gas == listing.gas) is some(first) {
@@ -149,9 +150,9 @@ fn sort_out(listings: [Listing]) -> (List<Listing>, List<Size>, List<Size>) {
   (listed, repeats, mistakes)
 }
 
-fn declarations() -> Text { "species {Gas.all.map(gas => gas.spelling).join(", ")}\n" }
+pub fn declarations() -> Text { "species {Gas.all.map(gas => gas.spelling).join(", ")}\n" }
 
-fn listing_lines(listings: [Listing]) -> Text {
+pub fn listing_lines(listings: [Listing]) -> Text {
   listings.map(one => "unwritten {one.sign.spelling}{one.gas.spelling}\n").join("")
 }
 
@@ -163,7 +164,8 @@ fn reaction_line(left: [Text], right: [Text]) -> Text {
   "{left.join(" + ")} -> {right.join(" + ")} ; k = 1\n"
 }
 
-fn expect_agreement(equations: [Equation], listed: [Listing]) {
+// Compares the verdicts, and the warnings of both kinds of duplicate, with the model's.
+pub fn expect_agreement(equations: [Equation], listed: [Listing]) {
   reactions = equations.map(one => reaction_line(spelled(one.left), spelled(one.right))).join("")
   found = mechanism.read(reactions + listing_lines(listed) + declarations())
 
@@ -212,46 +214,4 @@ fn expect_same_for_solver(a: Mechanism, b: Mechanism) {
     == b.reactions.map(
       one => (one.ingredients.entry_list(), one.products.entry_list(), one.assistants, one.atoms)
     )
-}
-
-test "verdicts agree with the model" (equations: List<Equation>, listings: List<Listing>) {
-  expect_agreement(equations, sort_out(listings).0)
-}
-
-// Generated reactions are seldom alike, so each is written again with more products.
-test "likely duplicates agree with the model" (
-  equations: [Equation; 3],
-  extras: List<Terms>,
-  listings: List<Listing>,
-) {
-  restyled = extras.flat_map(extra => equations.map(one => Equation {
-    ..one,
-    right: (one.right + extra).first_items(3),
-  }))
-
-  expect_agreement(restyled + equations, sort_out(listings).0)
-}
-
-test "verdicts agree with the model on every reaction of one gas to one, under every sign" {
-  listed = [
-    Listing { gas: :dioxide, sign: :plus },
-    Listing { gas: :water, sign: each(Sign.all) },
-    Listing { gas: :oxygen, sign: each(Sign.all) },
-  ]
-
-  terms = Gas.all.flat_map(gas => Amount.all.map(amount => Term { amount, gas }))
-  equations = terms.flat_map(a => terms.map(b => Equation { left: [a], right: [b] }))
-  expect_agreement(equations, listed)
-}
-
-test "just the listings that the model refuses are mistakes" (listings: List<Listing>) {
-  (_, repeats, mistakes) = sort_out(listings)
-  found = mechanism.read(listing_lines(listings) + declarations()) catch unreadable {
-    expect unreadable.mistakes.map(bad => bad.position.line - 1) == mistakes
-    return
-  }
-
-  expect mistakes.is_empty()
-  expect found.warnings.map(one => one.position.line - 1) == repeats
-  expect found.warnings.all(one => one.kind == :repeated_species)
 }
