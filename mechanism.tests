@@ -1,4 +1,6 @@
-import ./tests/helpers { mistakes_in, side_text, warnings_in }
+// The result as a whole. Each rule's tests are in tests/, in the file for its topic.
+
+import ./tests/helpers { side_text, warnings_in }
 
 test "a mechanism lists its species and reactions" {
   found = read("""
@@ -39,41 +41,4 @@ test "warnings come in the order of the text" {
   ]
 
   expect found.warnings.map(one => one.kind) == [:missing_rate, :repeated_label, :repeated_species]
-}
-
-fn Mechanism.table_lines(self) -> List<Text> {
-  @changes.map(
-    change => "{change.reaction} {@species[change.species].name} -{change.loss} +{change.gain} = {change.net}"
-  )
-}
-
-fn Mechanism.assistant_names(self, reaction: Size) -> List<Text> {
-  @reactions[reaction].assistants.map(index => @species[index].name)
-}
-
-test "the table has each gain and loss, in order of reaction and species" {
-  found = read("species OH, HO2, CO\nCO + OH -> 1/3 HO2 + 0.25 OH\nHO2 -> 2 OH")
-  expect found.table_lines() == [
-    "0 OH -1 +0.25 = -0.75",
-    "0 HO2 -0 +1/3 = 1/3",
-    "0 CO -1 +0 = -1",
-    "1 OH -0 +2 = 2",
-    "1 HO2 -1 +0 = -1",
-  ]
-
-  expect found.assistant_names(0).is_empty()
-  expect side_text(found, found.reactions[0].ingredients) == "1 CO + 1 OH"
-}
-
-test "a catalyst is an assistant, and stays an ingredient" {
-  found = read("O1D + N2 -> O + " + each("N2", "0.1 N2 + 0.2 N2 + 0.7 N2"))
-  expect found.assistant_names(0) == ["N2"]
-  expect side_text(found, found.reactions[0].ingredients) == "1 O1D + 1 N2"
-  expect found.table_lines() == ["0 O1D -1 +0 = -1", "0 O -0 +1 = 1"]
-}
-
-test "M and hv are never gained or lost" {
-  found = read(each("A + M + hv -> B", "A + M + hv -> B + M", "A + M -> B + 2 M + hv"))
-  expect found.assistant_names(0) == ["M", "hv"]
-  expect found.table_lines() == ["0 A -1 +0 = -1", "0 B -0 +1 = 1"]
 }

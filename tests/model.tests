@@ -5,6 +5,7 @@
 import /mechanism { Mechanism }
 import /src/side { Side }
 import ./drafts { Amount, Declaration, Equation, Line, Mention, Substance, Term }
+import ./tidy { expect_faithful_tidy }
 
 const elements: List<Text> = ["Br", "C", "Cl", "D", "H", "N", "O", "S"]
 
@@ -259,41 +260,6 @@ fn evenly_spaced(line: Line) -> Text {
   single_spaced(code).replace(" :", ":").replace(" ,", ",")
 }
 
-fn expect_faithful_tidy(source: Str) {
-  found = mechanism.read(source) catch _ { return }
-  again = mechanism.read(found.tidy)
-  expect without_blanks_or_amounts(found.tidy) == without_blanks_or_amounts(source)
-  expect comments_in(found.tidy) == comments_in(source)
-  expect again.tidy == found.tidy
-  expect (again.species, again.changes, again.duplicates)
-    == (found.species, found.changes, found.duplicates)
-  expect again.reactions.map(
-    one => (one.position.line, one.label, one.ingredients, one.products, one.rate)
-  )
-    == found.reactions.map(
-      one => (one.position.line, one.label, one.ingredients, one.products, one.rate)
-    )
-}
-
-fn comments_in(text: Str) -> List<Str?> { text.lines().map(line => line.cut('#').1?.trim_end()) }
-
-fn without_blanks_or_amounts(text: Str) -> List<Text> {
-  text.lines().map(line => without_amounts(line.words().list().join("")))
-}
-
-// A reaction's terms come between its label and its rate or comment. The line has no blanks.
-fn without_amounts(line: Str) -> Text {
-  code = line.cut('#').0.cut(';').0
-  (start, right) = code.cut_text("->")
-  products = right else return line
-  left = start.cut(':').1 else start
-  "{start[..start.size - left.size]}{names_in(left)}->{names_in(products)}{line[code.size..]}"
-}
-
-fn names_in(side: Str) -> Text {
-  side.split('+').map(term => "{term[term.skip(0, ascii_set("0123456789./"))..]}").join("+")
-}
-
 fn line_of(statement: drafts.Statement) -> Line {
   Line { statement, comment: none, gap: :space, has_cr: false }
 }
@@ -333,23 +299,4 @@ test "the reader agrees with the model on every reaction of one species to one" 
   })
 
   expect_agreement(equations.map(one => line_of(:reaction(one))) + [usual_declarations()])
-}
-
-const pieces: List<Text> = [
-  "", " ", "\n", "#", "species ", ",", "=", "?", ":", "2", ".", "/", "E", "e1", "O", "(", ")", "+",
-  "-", "->", ";", "k=1", "unwritten ",
-]
-
-test "any text near a good one that can be read is tidied faithfully" {
-  source = each(
-    "species X=O2,Y=?,NO #a\nR1:2X+M->.5Y+1/3 E+NO;k=1e-3,n=2#b\n->X\nunwritten+X,NO#c\n",
-    "1.0species+1 unwritten->2/6X;k=1.0\n01 unwritten->1 E1+1/8Y\n1:1 species->1.(X)\n",
-  )
-
-  expect mechanism.read(source) succeeds
-  at = each(0..source.size)
-  for piece in pieces {
-    expect_faithful_tidy(source[..at] + piece + source[at..])
-    expect_faithful_tidy(source[..at] + piece + source[at + 1..])
-  }
 }

@@ -1,4 +1,10 @@
-fn tidied(source: Str) -> Text { write(syntax.parse(source)) }
+// The tidy text: how it looks, and that it means what the original did.
+
+import /mechanism
+import /src/syntax
+import /src/tidy
+
+fn tidied(source: Str) -> Text { tidy.write(syntax.parse(source)) }
 
 test "spacing is evened out, and each run of reactions is lined up" {
   messy = """
@@ -39,7 +45,7 @@ test "a label or equation of the greatest width still moves the others" {
 }
 
 test "amounts are written as plain decimals, and nothing else is rewritten" {
-  (typed, tidy) = each(
+  (typed, expected) = each(
     (
       "R5: ISOP + OH -> 8/25 MVK + .230 MACR + 0.63 HCHO + 1.00 XO2 ; A = 2.70E-11, E = -390.0  # 1/2 of .50",
       "R5: ISOP + OH -> 0.32 MVK + 0.23 MACR + 0.63 HCHO + XO2 ; A = 2.70E-11, E = -390.0  # 1/2 of .50",
@@ -62,7 +68,7 @@ test "amounts are written as plain decimals, and nothing else is rewritten" {
     ),
   )
 
-  expect tidied(each(typed, tidy)) == "{tidy}\n"
+  expect tidied(each(typed, expected)) == "{expected}\n"
 }
 
 test "an amount is never rounded, so one with no exact decimal is a fraction in lowest terms" {
@@ -82,7 +88,7 @@ test "equal amounts look alike" (top: u16, bottom: u16, factor: u16) {
 
 test "a reaction keeps an amount of 1 just where it would otherwise begin with a keyword" {
   word = each("species", "unwritten")
-  (typed, tidy) = each(
+  (typed, expected) = each(
     ("1.0 {word} + 1 {word} -> 1 {word}", "1 {word} + {word} -> {word}"),
     (
       "3/3{word}->;k=1\nR1:A->;k=2",
@@ -95,7 +101,7 @@ test "a reaction keeps an amount of 1 just where it would otherwise begin with a
     ("1 {word}(1) -> B", "{word}(1) -> B"),
   )
 
-  expect tidied(each(typed, tidy)) == "{tidy}\n"
+  expect tidied(each(typed, expected)) == "{expected}\n"
 }
 
 test "whether an equation is too long to line up depends on what's written" {
@@ -108,3 +114,57 @@ expect tidied("\u{feff}A -> B # é  \r\n\r\n") == "A -> B  # é\n\n"
 expect tidied("A -> 2 E1") == "A -> 2 E1\n"
 expect tidied("  unwritten   O2 ,H2O,+ CO2 # air") == "unwritten O2, H2O, +CO2  # air\n"
 expect tidied("unwritten-O2") == "unwritten -O2\n"
+
+pub fn expect_faithful_tidy(source: Str) {
+  found = mechanism.read(source) catch _ { return }
+  again = mechanism.read(found.tidy)
+  expect without_blanks_or_amounts(found.tidy) == without_blanks_or_amounts(source)
+  expect comments_in(found.tidy) == comments_in(source)
+  expect again.tidy == found.tidy
+  expect (again.species, again.changes, again.duplicates)
+    == (found.species, found.changes, found.duplicates)
+  expect again.reactions.map(
+    one => (one.position.line, one.label, one.ingredients, one.products, one.rate)
+  )
+    == found.reactions.map(
+      one => (one.position.line, one.label, one.ingredients, one.products, one.rate)
+    )
+}
+
+fn comments_in(text: Str) -> List<Str?> { text.lines().map(line => line.cut('#').1?.trim_end()) }
+
+fn without_blanks_or_amounts(text: Str) -> List<Text> {
+  text.lines().map(line => without_amounts(line.words().list().join("")))
+}
+
+// A reaction's terms come between its label and its rate or comment. The line has no blanks.
+fn without_amounts(line: Str) -> Text {
+  code = line.cut('#').0.cut(';').0
+  (start, right) = code.cut_text("->")
+  products = right else return line
+  left = start.cut(':').1 else start
+  "{start[..start.size - left.size]}{names_in(left)}->{names_in(products)}{line[code.size..]}"
+}
+
+fn names_in(side: Str) -> Text {
+  side.split('+').map(term => "{term[term.skip(0, ascii_set("0123456789./"))..]}").join("+")
+}
+
+const pieces: List<Text> = [
+  "", " ", "\n", "#", "species ", ",", "=", "?", ":", "2", ".", "/", "E", "e1", "O", "(", ")", "+",
+  "-", "->", ";", "k=1", "unwritten ",
+]
+
+test "any text near a good one that can be read is tidied faithfully" {
+  source = each(
+    "species X=O2,Y=?,NO #a\nR1:2X+M->.5Y+1/3 E+NO;k=1e-3,n=2#b\n->X\nunwritten+X,NO#c\n",
+    "1.0species+1 unwritten->2/6X;k=1.0\n01 unwritten->1 E1+1/8Y\n1:1 species->1.(X)\n",
+  )
+
+  expect mechanism.read(source) succeeds
+  at = each(0..source.size)
+  for piece in pieces {
+    expect_faithful_tidy(source[..at] + piece + source[at..])
+    expect_faithful_tidy(source[..at] + piece + source[at + 1..])
+  }
+}
