@@ -1,6 +1,6 @@
 // The result as a whole. Each rule's tests are in tests/, in the file for its topic.
 
-import ./tests/helpers { side_text, warnings_in }
+import ./tests/helpers { side_text, warnings_in, with_species }
 
 test "a mechanism lists its species and reactions" {
   found = read("""
@@ -41,4 +41,28 @@ test "warnings come in the order of the text" {
   ]
 
   expect found.warnings.map(one => one.kind) == [:missing_rate, :repeated_label, :repeated_species]
+}
+
+test "warnings at one position always come in the same order" {
+  found = read(with_species("""
+    R1: O3 + NO -> NO2 ; k = 1
+    R1: O3 + NO -> NO2 + CO2
+    R1: NO + O3 -> CO2 + NO2
+    X -> NO
+    unwritten O2, H2O, +CO2
+
+    """))
+
+  expect warnings_in(found) == [
+    "3:1: the label R1 is already used on line 2",
+    "3:1: this reaction has no rate",
+    "3:1: atoms don't balance: C 0 -> 1",
+    "3:1: this is a likely duplicate of the reaction on line 2",
+    "4:1: the label R1 is already used on line 2",
+    "4:1: this reaction has no rate",
+    "4:1: atoms don't balance: C 0 -> 1",
+    "4:1: this is a duplicate of the reaction on line 3",
+    "5:1: X isn't declared, so its reactions are unchecked",
+    "5:1: this reaction has no rate",
+  ]
 }

@@ -25,6 +25,13 @@ test "a label may end in a point, and so may an amount that doesn't begin its li
     == [(label, ingredients, :balanced)]
 }
 
+test "an emission's first amount may end in a point, since the arrow begins its line" {
+  found = mechanism.read(with_species("-> 3. NO ; k = 1\n"))
+  expect found.reactions.map(one => (one.balance, side_text(found, one.products)))
+    == [(:open, "3 NO")]
+  expect found.warnings.is_empty()
+}
+
 test "numbering a line never changes what a solver gets" (
   equation: Equation,
   first: Substance,
@@ -111,6 +118,19 @@ test "a mass number is refused wherever it stands, unless it's from 2 to 9" (
       }
     }
   }
+}
+
+test "an amount that's wrong in itself isn't taken for a list's number or an isotope's" {
+  exponent = "an amount can't have an exponent, so put a space here if this is a name"
+  (equation, expected) = each(
+    ("0. O3 -> O2", "1: an amount can't be 0"),
+    ("00O3 -> O2", "1: an amount can't be 0"),
+    ("1.2. O3 -> O2", "1: expected an amount such as 2, 0.35 or 1/3"),
+    ("13E1 -> O2", "3: {exponent}"),
+    ("3.E1 -> O2", "3: {exponent}"),
+  )
+
+  expect mistakes_in(with_species("{equation}\n")) == ["2:{expected}"]
 }
 
 test "what README.md gives as the limits on amounts is read as it says" {

@@ -2,7 +2,7 @@
 
 import /mechanism
 import /src/duplicates { Duplicate }
-import ./helpers { air, read_lines, side_text, warnings_in }
+import ./helpers { air, read_lines, side_text, verdicts, warnings_in }
 import ./unwritten_model { Equation, Listing, Terms }
 
 test "the same reaction is a duplicate however it's written" {
@@ -68,6 +68,11 @@ test "M and hv on the right make no difference, in any amount" {
     ]
 }
 
+test "open reactions can be duplicates, even of one that isn't open" {
+  expect read_lines(["HNO3 -> M", "HNO3 ->", "-> NO", "-> NO"]).duplicates
+    == [Duplicate { reaction: 1, original: 0 }, Duplicate { reaction: 3, original: 2 }]
+}
+
 test "another assistant on the right makes a difference, and so does M on the left" {
   found = mechanism.read("A + N2 -> B\nA + N2 -> B + N2\nA + M -> B + M\nA + 2 M -> B + M")
   expect found.duplicates.is_empty()
@@ -97,6 +102,23 @@ test "a reaction that's repeated with other unwritten products is a likely dupli
   expect (plain.duplicates, plain.changes) == (found.duplicates, found.changes)
   expect plain.warnings.map(one => (one.position.line, one.kind))
     == [(2, :unbalanced), (4, :duplicate)]
+}
+
+test "a likely duplicate may differ in a species of any sign, and in its verdict" {
+  found = read_lines([
+    "O + M -> O3",
+    "O + M -> O3 + O2 + hv",
+    "O3 + NO -> NO2",
+    "O3 + NO -> NO2 + O2",
+    "unwritten -O2",
+  ])
+
+  expect verdicts(found) == ["completed, -1 O2", "completed, -2 O2", "unbalanced", "balanced"]
+  expect warnings_in(found) == [
+    "3:1: this is a likely duplicate of the reaction on line 2",
+    "4:1: atoms don't balance: O 4 -> 2",
+    "5:1: this is a likely duplicate of the reaction on line 4",
+  ]
 }
 
 test "open reactions, and those whose ingredients differ, aren't likely duplicates" {

@@ -18,7 +18,15 @@ test "blank lines and comments are kept, whatever editor saved them" {
 }
 
 test "a CR alone is refused" {
-  expect mistakes_in("# old Mac\rA -> B") == ["1:10: {cr_alone}"]
+  (line, column) = each(("# old Mac\rA -> B", 10), ("O3 -> O\r+ O2", 8), ("O3 -> O + O2\r\r", 13))
+  expect mistakes_in(with_species(line + each("\n", ""))) == ["2:{column}: {cr_alone}"]
+}
+
+test "a line is refused for its encoding, then a CR alone, then its grammar, then its comment" {
+  start = with_species("O3 => O2 # a")
+  expect mistakes_in(concat([start, "\r", [0xe9], "b\n"])) == ["2:14: this isn't UTF-8"]
+  expect mistakes_in("{start}\rb\n") == ["2:13: {cr_alone}"]
+  expect mistakes_in("{start}{each("\u{2028}", mark)}b\n") == ["2:4: expected `+` or `->`"]
 }
 
 test "a comment may have any character but a line break or a byte order mark" {
@@ -103,6 +111,13 @@ test "a last line with no line end is read, and I'm told that the text may be cu
 test "a last line that's empty or only blanks needs no line end" {
   ending = each("\n", "\r\n", "\n  ", "\n\r", "\n{mark}", "\n{mark} \t\r")
   expect mechanism.read(with_species(cut_line + ending)).warnings.is_empty()
+}
+
+test "a mark alone after the last LF isn't a line, but a blank or a CR is" {
+  (last, tidied) = each((mark, ""), ("{mark} ", "\n"), ("\r", "\n"))
+  found = mechanism.read(with_species(last))
+  expect found.warnings.is_empty()
+  expect found.tidy == with_species(tidied)
 }
 
 test "any other last line needs a line end, just after its last byte" {

@@ -3,12 +3,21 @@
 import /mechanism
 import /src/catalog { Species }
 import ./drafts { Line }
-import ./helpers { mistakes_in, warnings_in }
+import ./helpers { mistakes_in, warnings_in, with_species }
 
 test "an undeclared name is never taken for a formula, and is reported once" {
   found = mechanism.read("species X = ?\nX -> ISOP ; k = 1\nISOP + M -> X + M ; k = 1\n")
   expect found.species[1] == Species { name: "ISOP", kind: :chemical, formula: none }
   expect warnings_in(found) == ["2:6: ISOP isn't declared, so its reactions are unchecked"]
+}
+
+test "a name only needs as many `(` as `)`" {
+  found = mechanism.read(with_species("A)(B + () -> 2(OH) ; k = 1\n"))
+  undeclared = "isn't declared, so its reactions are unchecked"
+  expect found.reactions.map(one => one.balance) == [:unchecked]
+  expect warnings_in(found)
+    == ["2:1: A)(B {undeclared}", "2:8: () {undeclared}", "2:15: (OH) {undeclared}"]
+  expect found.tidy == with_species("A)(B + () -> 2 (OH) ; k = 1\n")
 }
 
 test "a nickname that stands alone is refused, and I'm asked for its formula" {

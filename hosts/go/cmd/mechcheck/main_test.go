@@ -137,6 +137,15 @@ func TestTidy(t *testing.T) {
 	expectRun(t, "species O,O2\n2O->O2;k=1\n", []string{"-tidy"}, 0, "species O, O2\n2 O -> O2 ; k = 1\n", "")
 }
 
+func TestTidyStillWarns(t *testing.T) {
+	const species = "species O, O2, O3, OH, HO2, H2O, CO, CO2, NO, NO2, RO2 = ?, ROOH = ?\n"
+	expectRun(t, species+"O3->1/2O2", []string{"-tidy"}, 0, species+"O3 -> 0.5 O2\n",
+		`FILE:2:1: warning: this reaction has no rate
+FILE:2:1: warning: atoms don't balance: O 3 -> 1
+FILE:2:10: warning: this line has no line end, so the text may be cut short
+`)
+}
+
 func TestMistakesPrintNoTable(t *testing.T) {
 	expectRun(t, "A -> B\nA ->+\nB", nil, 1, "",
 		"FILE:2:5: error: expected a species\nFILE:3:2: error: expected `+` or `->`\n")
