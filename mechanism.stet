@@ -5,6 +5,7 @@ import ./src/changes { Change }
 import ./src/completion
 import ./src/duplicates { Duplicate }
 import ./src/formula
+import ./src/raw_text
 import ./src/reaction { Reaction }
 import ./src/syntax { Unreadable }
 import ./src/tidy
@@ -27,22 +28,24 @@ pub data Mechanism {
 
 // Fails if any line can't be read, since a solver would run happily without that reaction.
 export fn read(source: [u8]) -> Mechanism fails Unreadable {
+  spec raw_lines = raw_text.split(source).lines
+
   // A text is refused only for a line that doesn't parse, for declarations that clash, or for a
   // name that can't be listed as unwritten.
   claim succeeds
-    == (syntax.parse(source) returns parsed
+    == (syntax.parse(raw_lines) returns parsed
       and catalog.are_consistent(catalog.declarations_in(parsed))
       and unwritten.are_valid(unwritten.listings_in(parsed), catalog.declarations_in(parsed)))
 
   // The caller gets every mistake that the parser found.
-  claim if syntax.parse(source) fails unreadable { fails unreadable }
+  claim if syntax.parse(raw_lines) fails unreadable { fails unreadable }
 
-  claim if succeeds and syntax.parse(source) returns parsed {
+  claim if succeeds and syntax.parse(raw_lines) returns parsed {
     catalog.are_as_declared(result.species, catalog.declarations_in(parsed))
   }
 
   // No species has deuterium or phosphorus unless its formula was written after an `=`.
-  claim if succeeds and syntax.parse(source) returns parsed {
+  claim if succeeds and syntax.parse(raw_lines) returns parsed {
     every one in result.species {
       if formula.has_d_or_p(one.formula) {
         any declared in catalog.declarations_in(parsed) {
@@ -53,7 +56,7 @@ export fn read(source: [u8]) -> Mechanism fails Unreadable {
   }
 
   // Every reaction of the text is returned as it was written, in order, and no other is.
-  claim if succeeds and syntax.parse(source) returns parsed {
+  claim if succeeds and syntax.parse(raw_lines) returns parsed {
     reaction.are_readings_of(result.reactions, reaction.equations_in(parsed), result.species)
   }
 
@@ -67,14 +70,14 @@ export fn read(source: [u8]) -> Mechanism fails Unreadable {
   }
 
   // No ingredient is missing from a rate law, even if it's on the right too.
-  claim if succeeds and syntax.parse(source) returns parsed {
+  claim if succeeds and syntax.parse(raw_lines) returns parsed {
     every at, equation in reaction.equations_in(parsed) {
       result.reactions[at].keeps_ingredients_of(equation, result.species)
     }
   }
 
   // A reaction is completed whenever it can be, by just the species and signs that the text lists.
-  claim if succeeds and syntax.parse(source) returns parsed {
+  claim if succeeds and syntax.parse(raw_lines) returns parsed {
     any listed: List<Listed> {
       unwritten.stand_for(listed, unwritten.listings_in(parsed), result.species)
         and every one in result.reactions { one.is_judged_rightly(listed, result.species) }
@@ -90,7 +93,7 @@ export fn read(source: [u8]) -> Mechanism fails Unreadable {
   }
 
   // A reaction that's written again in another order never goes unreported.
-  claim if succeeds and syntax.parse(source) returns parsed {
+  claim if succeeds and syntax.parse(raw_lines) returns parsed {
     duplicates.has_every_reordering(result.duplicates, reaction.equations_in(parsed))
   }
 
@@ -106,7 +109,7 @@ export fn read(source: [u8]) -> Mechanism fails Unreadable {
   }
 
   // Nor do they miss a repeat whose products differ in the species that the text lists.
-  claim if succeeds and syntax.parse(source) returns parsed {
+  claim if succeeds and syntax.parse(raw_lines) returns parsed {
     any listed: List<Listed> {
       unwritten.stand_for(listed, unwritten.listings_in(parsed), result.species)
         and duplicates.warns_of_each_likeness(
@@ -123,17 +126,19 @@ export fn read(source: [u8]) -> Mechanism fails Unreadable {
   // A reaction was read up to its LF, or else there's a warning on its line.
   claim if succeeds {
     every one in result.reactions {
-      syntax.has_line_end(source, one.position.line)
+      raw_text.has_line_end(source, one.position.line)
         or result.warnings.any(
           found => found.kind == :missing_line_end and found.position.line == one.position.line
         )
     }
   }
 
-  lines = syntax.parse(source)
+  raw = raw_text.split(source)
+  lines = syntax.parse(raw.lines)
   prove every one in catalog.declarations_in(lines) { one.guesses_no_d_or_p() }
   prove every one in reaction.equations_in(lines) {
-    syntax.has_line_end(source, one.position.line) or syntax.stops_inside(source, one.position.line)
+    raw_text.has_line_end(source, one.position.line)
+      or raw_text.stops_inside(source, one.position.line)
   }
 
   var warnings = List<Warning>()
@@ -159,11 +164,7 @@ export fn read(source: [u8]) -> Mechanism fails Unreadable {
   warnings.append(reaction.warnings_about(reactions))
   about_repeats = duplicates.warnings_about(repeats, reactions, left_out.listed, known.species)
   warnings.extend(about_repeats)
-  if syntax.missing_line_end(source) is some(position) {
-    message = "this line has no line end, so the text may be cut short"
-    warnings.push(Warning { position, kind: :missing_line_end, message })
-  }
-
+  warnings.append(raw_text.warnings_about(raw))
   warnings.sort_by(found => (found.position.line, found.position.column))
   proof duplicates.repeats_stay_warned_of(
     about_repeats, warnings, reactions, left_out.listed, known.species,

@@ -3,8 +3,9 @@
 import ./balance { AtomCount, Balance }
 import ./catalog { Catalog, Species }
 import ./changes
+import ./raw_text { Position }
 import ./side { Side, Term }
-import ./syntax { Equation, Line, Parameter, Position }
+import ./syntax { Equation, Line, Parameter }
 import ./unwritten { Listed, Unwritten }
 import ./warning { Warning }
 

@@ -1,13 +1,11 @@
-// Splits a mechanism's text into lines, and each line into its parts. README.md has the syntax.
+// The grammar, which splits each line into its parts. README.md has the syntax.
 
 import decimal
 import scan { ParseError, Scanner }
 import ./catalog
 import ./formula { Formula }
 import ./fraction { Fraction, Ratio }
-
-// Lines and columns count from 1, and a column counts bytes, as in Go's own tools.
-pub data Position { line: Int, column: Int }
+import ./raw_text { Position }
 
 pub data Mistake { position: Position, message: Text }
 
@@ -88,42 +86,18 @@ pub spec fn Declaration.guesses_no_d_or_p(self) -> Bool {
   if formula.has_d_or_p(@formula) { @is_written_out() }
 }
 
-const byte_order_mark = "\u{feff}"
 const amount_bytes = ascii_set("0123456789./")
 const word_bytes = ascii_set_where(c => c.is_letter() or c.is_digit() or c == '_')
 const label_bytes = ascii_set_where(c => word_bytes.has(c) or c == '.')
 const name_bytes = ascii_set_where(c => word_bytes.has(c) or c is '(' | ')')
 const value_bytes = ascii_set_where(c => word_bytes.has(c) or c is '.' | '+' | '-')
 
-// A line ends at LF or CR LF, and the last needn't have an end. One byte order mark at its start
-// isn't part of it.
-spec fn lines_of(source: [u8]) -> [[u8]] {
-  parts = source.parts('\n').map(part => part.strip_prefix([0xef, 0xbb, 0xbf]) else part)
-  ended = if parts[parts.size - 1].is_empty() { parts[..parts.size - 1] } else { parts }
-  ended.map(part => if part.last() == '\r' { part[..part.size - 1] } else { part })
-}
-
-pub spec fn has_line_end(source: [u8], number: Int) -> Bool { number < source.parts('\n').size }
-
-pub spec fn stops_inside(source: [u8], number: Int) -> Bool {
-  parts = source.parts('\n')
-  last = parts[parts.size - 1]
-  number == parts.size
-    and (last.strip_prefix([0xef, 0xbb, 0xbf]) else last).any(byte => not byte.is_space())
-}
-
-// Only a line that has nothing but whitespace before its comment is passed over, and no comment
-// hides what an editor shows as the next line, or what a mark shows to be the next file.
+// Only a line that has nothing but whitespace before its comment is passed over.
 spec fn Line.is_reading_of(self, bytes: [u8], number: Int) -> Bool {
   (code, comment) = bytes.cut('#')
   @comment == comment
     and @statement.is_reading_of(code, number)
-    and (if @comment is some(text) { not has_line_break(text) and not text.contains("\u{feff}") })
-}
-
-// Apart from LF, these are all the characters after which Unicode requires a new line (UAX #14).
-spec fn has_line_break(text: Str) -> Bool {
-  any end in ["\u{b}", "\u{c}", "\r", "\u{85}", "\u{2028}", "\u{2029}"] { text.contains(end) }
+    and (if @comment is some(text) { raw_text.hides_nothing(text) })
 }
 
 spec fn Statement.is_reading_of(self, code: [u8], number: Int) -> Bool {
@@ -142,32 +116,23 @@ spec fn blames_each_bad_line(mistakes: [Mistake], lines: [[u8]]) -> Bool {
     }
 }
 
-// Returns every line, blank ones included, or fails with the first mistake of each bad line.
-pub fn parse(source: [u8]) -> List<Line> fails Unreadable {
+// Returns every line, blank ones included, or fails with one mistake for each bad line.
+pub fn parse(raw_lines: [[u8]]) -> List<Line> fails Unreadable {
   claim if succeeds {
-    result.size == lines_of(source).size
-      and every at, line in result { line.is_reading_of(lines_of(source)[at], at + 1) }
-  }
-
-  claim if succeeds {
-    every line in result {
-      if line.statement is :reaction(Equation { position, .. }) {
-        has_line_end(source, position.line) or stops_inside(source, position.line)
-      }
-    }
+    result.size == raw_lines.size
+      and every at, line in result { line.is_reading_of(raw_lines[at], at + 1) }
   }
 
   // A line is blamed exactly when it's bad in itself, whatever is on the others.
-  claim succeeds == every at, bytes in lines_of(source) { is_readable(bytes, at + 1) }
-  claim if fails unreadable { blames_each_bad_line(unreadable.mistakes, lines_of(source)) }
+  claim succeeds == every at, bytes in raw_lines { is_readable(bytes, at + 1) }
+  claim if fails unreadable { blames_each_bad_line(unreadable.mistakes, raw_lines) }
 
   var lines = List<Line>(), mistakes = List<Mistake>()
-  for index, bytes in split_lines(source) {
+  for index, bytes in raw_lines {
     // Of the lines so far, just the bad ones have a mistake.
-    invariant blames_each_bad_line(mistakes, lines_of(source)[..index])
+    invariant blames_each_bad_line(mistakes, raw_lines[..index])
     invariant if mistakes.is_empty() {
-      lines.size == index
-        and every at, line in lines { line.is_reading_of(lines_of(source)[at], at + 1) }
+      lines.size == index and every at, line in lines { line.is_reading_of(raw_lines[at], at + 1) }
     }
 
     line = parse_line(bytes, index + 1) catch error {
@@ -183,81 +148,15 @@ pub fn parse(source: [u8]) -> List<Line> fails Unreadable {
   lines
 }
 
-fn split_lines(source: [u8]) -> List<[u8]> {
-  claim result == lines_of(source)
-
-  // Any line may have been the first of a file, before several were joined.
-  var lines = source.split('\n').list().map(line => line.strip_prefix(byte_order_mark) else line)
-  if lines.last() is some([]) { _ = lines.pop() }
-  lines.map(line => line.strip_suffix("\r") else line)
-}
-
-// Returns where the last line's end belongs, if that line has no LF and isn't blank.
-pub fn missing_line_end(source: [u8]) -> Position? {
-  claim every number: Int {
-    (result is some(end) and end.line == number) == stops_inside(source, number)
-  }
-
-  parts = source.split('\n').list()
-  last = parts[parts.size - 1]
-  line = last.strip_prefix(byte_order_mark) else last
-  if line.all(byte => byte.is_space()) { return none }
-  Position { line: parts.size, column: (line.strip_suffix("\r") else line).size + 1 }
-}
-
+// A line's mistake is the first that these steps find, which needn't be the leftmost.
 fn parse_line(bytes: [u8], number: Int) -> Line fails ParseError {
   claim if succeeds { result.is_reading_of(bytes, number) }
 
-  text = bytes.utf8() else {
-    var offset = 0
-    while bytes.decode_char(offset) is some((_, size)) { offset += size }
-    fail ParseError { message: "this isn't UTF-8", offset, line: 1, column: offset + 1 }
-  }
-
-  // The scanner would take this for a blank, and run two lines together.
-  if text.find('\r') is some(offset) { fail wrong_line_end(text, offset, "CR alone") }
-
-  (code, comment) = text.cut('#')
+  (code, comment) = raw_text.decode(bytes).cut('#')
   var parser = Parser { scanner: scan.new(code), line: number }
   statement = parser.statement()
-
-  if comment?.cut_text(byte_order_mark) is some((words, next_file)) {
-    start = code.size + 1
-
-    // An editor may show a new line here, which the comment would swallow.
-    if first_break_in(words) is some((offset, line_break)) {
-      fail wrong_line_end(text, start + offset, line_break.spelling)
-    }
-
-    // It would swallow the first line of a joined file too.
-    if next_file is not none {
-      message = "a line end may be missing before this byte order mark"
-      fail scan.new(text).error_at(start + words.size, message)
-    }
-  }
-
+  if comment is some(text) { raw_text.check_comment(text, code.size + 1) }
   Line { statement, comment }
-}
-
-table LineBreak       | text: Str  | spelling: Str {
-  vertical_tab        | "\u{b}"    | "U+000B"
-  form_feed           | "\u{c}"    | "U+000C"
-  carriage_return     | "\r"       | "CR alone"
-  next_line           | "\u{85}"   | "U+0085"
-  line_separator      | "\u{2028}" | "U+2028"
-  paragraph_separator | "\u{2029}" | "U+2029"
-}
-
-fn first_break_in(text: Str) -> (Size, LineBreak)? {
-  claim (result is not none) == has_line_break(text)
-
-  LineBreak.all
-    .filter_map(one => (try text.bytes.find_bytes(one.text), one))
-    .min_by(found => found.0)
-}
-
-fn wrong_line_end(text: Str, offset: Size, spelling: Str) -> ParseError {
-  scan.new(text).error_at(offset, "a line has to end in LF or CR LF, and not in {spelling}")
 }
 
 // Whether its first word is one that `Parser.statement` takes for a keyword, unless it's a label.

@@ -1,12 +1,12 @@
-import /tests/helpers { mistakes_in }
+import /tests/helpers { lines_in, mistakes_in }
 
 fn equation(text: Str) -> Equation {
-  [Line { statement: :reaction(found), .. }] = parse(text) else panic("expected one reaction")
+  [Line { statement: :reaction(found), .. }] = lines_in(text) else panic("expected one reaction")
   found
 }
 
 fn reaction_in(text: Str) -> Equation? {
-  lines = parse(text) catch _ { return none }
+  lines = lines_in(text) catch _ { return none }
   if lines is [Line { statement: :reaction(found), .. }] { found } else { none }
 }
 
@@ -86,13 +86,13 @@ test "a long line loses none of its terms, parameters or declarations" {
   expect found.rate.map(parameter => parameter.name) == names
 
   source = "species {names.map(name => "{name} = ?").join(", ")}"
-  [Line { statement: :species(declared), .. }] = parse(source) else panic("expected species")
+  [Line { statement: :species(declared), .. }] = lines_in(source) else panic("expected species")
   expect declared.map(one => "{one.name.text}") == names
 }
 
 test "a species is its own formula, has one, or has none" {
   [Line { statement: :species(found), .. }] =
-    parse("species O3, ISOP=C5H8 , RO2 = ?") else panic("expected species")
+    lines_in("species O3, ISOP=C5H8 , RO2 = ?") else panic("expected species")
   expect found.map(species => species.name.text) == ["O3", "ISOP", "RO2"]
   expect found[0].formula == Map.of_pairs([("O", 3)])
   expect found[1].formula == Map.of_pairs([("C", 5), ("H", 8)])
@@ -101,7 +101,7 @@ test "a species is its own formula, has one, or has none" {
 
 test "an unwritten line lists names, each with a sign or none" {
   [Line { statement: :unwritten(found), .. }] =
-    parse(" unwritten O2 ,-H2O,+ CO2 # air") else panic("expected a list")
+    lines_in(" unwritten O2 ,-H2O,+ CO2 # air") else panic("expected a list")
   expect found.map(one => (one.name.text, one.name.position.column, one.sign))
     == [("O2", 12, :either), ("H2O", 17, :used_up), ("CO2", 23, :made)]
 }

@@ -1,6 +1,6 @@
 // What a chemist should look at in a text that could still be read.
 
-import ./syntax { Position }
+import ./raw_text { Position }
 
 pub type WarningKind =
   | undeclared_species

@@ -1,8 +1,9 @@
 // Builds the texts of examples, and writes out what was read from them for tests to compare.
 
 import /mechanism { Mechanism }
+import /src/raw_text { Position }
 import /src/side { Side }
-import /src/syntax { Position }
+import /src/syntax { Line }
 
 // What follows the declarations begins on line 2.
 pub fn with_species(rest: Str) -> Text {
@@ -20,6 +21,9 @@ pub fn text_of(lines: [Str]) -> Text {
 }
 
 pub fn read_lines(lines: [Str]) -> Mechanism { mechanism.read(text_of(lines)) }
+
+// Parses a text without looking up its names.
+pub fn lines_in(source: Str) -> List<Line> { syntax.parse(raw_text.split(source).lines) }
 
 fn located(position: Position, message: Str) -> Text {
   "{position.line}:{position.column}: {message}"

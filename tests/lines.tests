@@ -1,20 +1,19 @@
 // Line ends, byte order marks, and what a comment may hold.
 
 import /mechanism
-import /src/syntax
 import ./drafts { Line }
-import ./helpers { mistakes_in, warnings_in, with_species }
+import ./helpers { lines_in, mistakes_in, warnings_in, with_species }
 
 const mark = "\u{feff}"
 const mark_in_comment = "a line end may be missing before this byte order mark"
 const cr_alone = "a line has to end in LF or CR LF, and not in CR alone"
 
 test "blank lines and comments are kept, whatever editor saved them" {
-  lines = syntax.parse(each("\n# å\nA -> B", "\n# å\nA -> B\n", "\u{feff}\r\n# å\r\nA -> B\r\n"))
+  lines = lines_in(each("\n# å\nA -> B", "\n# å\nA -> B\n", "\u{feff}\r\n# å\r\nA -> B\r\n"))
   expect lines.size == 3
   expect lines[0].statement is :blank and lines[0].comment is none
   expect lines[1].statement is :blank and lines[1].comment == " å"
-  expect syntax.parse("").is_empty()
+  expect lines_in("").is_empty()
 }
 
 test "a CR alone is refused" {

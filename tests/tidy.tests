@@ -1,10 +1,10 @@
 // The tidy text: how it looks, and that it means what the original did.
 
 import /mechanism
-import /src/syntax
 import /src/tidy
+import ./helpers { lines_in }
 
-fn tidied(source: Str) -> Text { tidy.write(syntax.parse(source)) }
+fn tidied(source: Str) -> Text { tidy.write(lines_in(source)) }
 
 test "spacing is evened out, and each run of reactions is lined up" {
   messy = """
