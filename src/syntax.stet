@@ -14,6 +14,9 @@ pub data Unreadable { mistakes: List<Mistake> }
 
 pub data Word { text: Str, position: Position }
 
+// As the first word of a line, one of these begins a list, unless it's a label.
+pub type Keyword = species | unwritten
+
 // `written` is what followed the `=`, if there was one. `formula` is none for a `?`, and for `M`
 // or `hv` alone.
 pub data Declaration { name: Word, written: Str?, formula: Formula? }
@@ -159,11 +162,6 @@ fn parse_line(bytes: [u8], number: Int) -> Line fails ParseError {
   Line { statement, comment }
 }
 
-// Whether its first word is one that `Parser.statement` takes for a keyword, unless it's a label.
-pub fn begins_with_keyword(code: Str) -> Bool {
-  code[..code.skip(0, name_bytes)] is "species" | "unwritten"
-}
-
 // Reads one line, without its comment.
 type Parser { scanner: Scanner, line: Int }
 
@@ -175,19 +173,19 @@ fn Parser.statement(edit self) -> Statement {
 
   position = @position()
   label = @label()
-  if label is none and @scanner.eat_keyword("species", name_bytes) {
-    return :species(@declarations())
+  if label is none and @keyword() is some(keyword) {
+    return match keyword {
+      :species => :species(@declarations())
+      :unwritten => :unwritten(@listings())
+    }
   }
 
-  if label is none and @scanner.eat_keyword("unwritten", name_bytes) {
-    return :unwritten(@listings())
-  }
-
-  left = if @scanner.rest.trim_start().starts_with("->") { [] } else { @terms() }
+  has_ingredients = not @scanner.rest.trim_start().starts_with("->")
+  left = if has_ingredients { @terms(begins_line: label is none) } else { [] }
   if not @scanner.eat_token("->") { fail @scanner.error("expected `+` or `->`") }
 
   has_products = not @is_at_end() and not @scanner.rest.starts_with(";")
-  right = if has_products or left.is_empty() { @terms() } else { [] }
+  right = if has_products or left.is_empty() { @terms(begins_line: false) } else { [] }
   rate = if @scanner.eat_token(";") { @parameters() } else { [] }
   if not @is_at_end() {
     fail @scanner.error("expected `+`, `;` or the end of the line")
@@ -204,13 +202,28 @@ fn Parser.label(edit self) -> Str? {
   label
 }
 
+fn Parser.keyword(edit self) -> Keyword? {
+  keyword = try keyword_at_start(@scanner.rest)
+  @scanner.skip_while(name_bytes)
+  keyword
+}
+
+pub fn keyword_at_start(code: Str) -> Keyword? {
+  Keyword.from_name(code[..code.skip(0, name_bytes)])
+}
+
+// Reads the rest of the line as one or more items, with commas between them.
+fn Parser.comma_list<T>(edit self, item: fn(edit Parser) -> T fails ParseError) -> List<T> {
+  var items: List<T> = [item(edit self)]
+  while @scanner.eat_token(",") { items.push(item(edit self)) }
+  if not @is_at_end() { fail @scanner.error("expected `,` or the end of the line") }
+  items
+}
+
 fn Parser.declarations(edit self) -> List<Declaration> {
   claim if succeeds { result.all(one => one.guesses_no_d_or_p()) }
 
-  var declarations: List<Declaration> = [@declaration()]
-  while @scanner.eat_token(",") { declarations.push(@declaration()) }
-  if not @is_at_end() { fail @scanner.error("expected `,` or the end of the line") }
-  declarations
+  @comma_list((edit parser) => parser.declaration())
 }
 
 fn Parser.declaration(edit self) -> Declaration {
@@ -240,12 +253,7 @@ fn Parser.declaration(edit self) -> Declaration {
   Declaration { name, written, formula: atoms }
 }
 
-fn Parser.listings(edit self) -> List<Listing> {
-  var listings: List<Listing> = [@listing()]
-  while @scanner.eat_token(",") { listings.push(@listing()) }
-  if not @is_at_end() { fail @scanner.error("expected `,` or the end of the line") }
-  listings
-}
+fn Parser.listings(edit self) -> List<Listing> { @comma_list((edit parser) => parser.listing()) }
 
 fn Parser.listing(edit self) -> Listing {
   if @scanner.eat_token("+") { return Listing { name: @name(), sign: :made } }
@@ -253,15 +261,15 @@ fn Parser.listing(edit self) -> Listing {
   Listing { name: @name(), sign: :either }
 }
 
-fn Parser.terms(edit self) -> List<Term> {
+fn Parser.terms(edit self, begins_line: Bool) -> List<Term> {
   claim if succeeds { result.all(term => term.has_its_amount()) }
 
-  var terms: List<Term> = [@term()]
-  while @scanner.eat_token("+") { terms.push(@term()) }
+  var terms: List<Term> = [@term(begins_line)]
+  while @scanner.eat_token("+") { terms.push(@term(begins_line: false)) }
   terms
 }
 
-fn Parser.term(edit self) -> Term {
+fn Parser.term(edit self, begins_line: Bool) -> Term {
   claim if succeeds { result.has_its_amount() }
 
   written = @scanner.eat_word(amount_bytes)
@@ -277,13 +285,21 @@ fn Parser.term(edit self) -> Term {
 
   if amount.is_zero() { fail @scanner.error_at(start, "an amount can't be 0") }
 
-  // `1e+3 X` would otherwise be read as one of a species `e`, and three of X.
+  // This comes last, since its advice on how to write an amount wouldn't mend `1.2. O3` or `00O3`.
+  @refuse_ambiguous_amount(written, start, begins_line)
+  Term { name: @name(), written, amount }
+}
+
+// Fails if the amount that was just read, from `start`, may have been meant as something else.
+fn Parser.refuse_ambiguous_amount(self, written: Str, start: Size, begins_line: Bool) {
+  // `1e+3 X` would otherwise be read as one of a species `e`, and three of X. This comes first,
+  // since `3.E1` and `13E1` also fit the rules below. No amount fits both of those.
   if @scanner.rest.bytes is ['e' | 'E', '0'..='9' | '+' | '-', ..] {
     fail @scanner.error("an amount can't have an exponent, so put a space here if this is a name")
   }
 
   // `3. O3 -> X`, from a numbered list, would otherwise be read as three of O3.
-  if written.strip_suffix(".") is some(number) and @scanner.text[..start].trim_end().is_empty() {
+  if begins_line and written.strip_suffix(".") is some(number) {
     advice = "write `{number}:` for a label, or `{number}` for an amount"
     fail @scanner.error_at(start, "this may be a list's number: {advice}")
   }
@@ -293,8 +309,6 @@ fn Parser.term(edit self) -> Term {
     advice = "put a space after an amount, or begin a name with a letter"
     fail @scanner.error_at(start, "this may be an isotope or an excited state: {advice}")
   }
-
-  Term { name: @name(), written, amount }
 }
 
 fn may_touch_name(amount: [u8]) -> Bool {
@@ -320,27 +334,30 @@ fn Parser.name(edit self) -> Word {
 fn Parser.parameters(edit self) -> List<Parameter> {
   claim if succeeds { result.all(parameter => parameter.has_its_value()) }
 
-  var parameters = List<Parameter>(), names = Set<Text>()
-  loop {
-    name = @scanner.eat_word(word_bytes)
-    start = @scanner.offset() - name.size
-    if name.bytes is not ['A'..='Z' | 'a'..='z', ..] {
-      fail @scanner.error_at(start, "expected a rate parameter, such as `k = 1.8e-12`")
-    }
+  var names = Set<Text>()
+  @comma_list((edit parser) => {
+    name = parser.parameter_name(edit names)
+    parser.parameter(name)
+  })
+}
 
-    if names.has(name) { fail @scanner.error_at(start, "{name} is given twice") }
-    names.add(name)
-    @scanner.expect_token("=")
-    parameters.push(@parameter(name))
-
-    if @is_at_end() { return parameters }
-    if not @scanner.eat(",") { fail @scanner.error("expected `,` or the end of the line") }
+// Reads a name that isn't among `names`, and adds it to them.
+fn Parser.parameter_name(edit self, edit names: Set<Text>) -> Str {
+  name = @scanner.eat_word(word_bytes)
+  start = @scanner.offset() - name.size
+  if name.bytes is not ['A'..='Z' | 'a'..='z', ..] {
+    fail @scanner.error_at(start, "expected a rate parameter, such as `k = 1.8e-12`")
   }
+
+  if names.has(name) { fail @scanner.error_at(start, "{name} is given twice") }
+  names.add(name)
+  name
 }
 
 fn Parser.parameter(edit self, name: Str) -> Parameter {
   claim if succeeds { result.has_its_value() }
 
+  @scanner.expect_token("=")
   text = @scanner.eat_word(value_bytes)
   start = @scanner.offset() - text.size
   number =

@@ -2,7 +2,7 @@
 // their significant figures, and everything stays on the line that its warnings name.
 
 import ./fraction { Fraction }
-import ./syntax { Declaration, Equation, Line, Listing, Term }
+import ./syntax { Declaration, Equation, Keyword, Line, Listing, Term }
 
 // A longer label or equation sticks out, rather than push all of its neighbors to the right.
 const max_label_width = 24
@@ -39,14 +39,16 @@ fn Columns.fitting(lines: [Line]) -> Columns {
 fn line_text(line: Line, columns: Columns) -> Text {
   code = match line.statement {
     :blank => ""
-    :species(declarations) => "species {declarations.map(declaration_text).join(", ")}"
-    :unwritten(listings) => "unwritten {listings.map(listing_text).join(", ")}"
+    :species(declarations) => list_text(:species, declarations.map(declaration_text))
+    :unwritten(listings) => list_text(:unwritten, listings.map(listing_text))
     :reaction(equation) => reaction_text(equation, columns)
   }
 
   comment = line.comment else return code
   "{code}{if code.is_empty() { "" } else { "  " }}#{comment.trim_end()}"
 }
+
+fn list_text(keyword: Keyword, items: [Text]) -> Text { "{keyword.name} {items.join(", ")}" }
 
 fn declaration_text(declaration: Declaration) -> Text {
   written = declaration.written else return declaration.name.text
@@ -72,7 +74,8 @@ fn equation_text(equation: Equation) -> Text {
 
   // Without its amount of 1, a species that's named like a keyword would begin another kind of
   // line.
-  if equation.label is none and syntax.begins_with_keyword(text) { "1 {text}" } else { text }
+  would_be_list = equation.label is none and syntax.keyword_at_start(text) is not none
+  if would_be_list { "1 {text}" } else { text }
 }
 
 fn side_text(terms: [Term]) -> Text { terms.map(term_text).join(" + ") }
