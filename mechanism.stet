@@ -112,7 +112,7 @@ export fn read(source: [u8]) -> Mechanism fails Unreadable {
   claim if succeeds and syntax.parse(raw_lines) returns parsed {
     any listed: List<Listed> {
       unwritten.stand_for(listed, unwritten.listings_in(parsed), result.species)
-        and duplicates.warns_of_each_likeness(
+        and duplicates.warns_of_each_likely_duplicate(
           result.warnings, result.reactions, listed, result.species,
         )
     }
@@ -154,6 +154,7 @@ export fn read(source: [u8]) -> Mechanism fails Unreadable {
   reactions = written.map(one => Reaction.of(one, known.species, left_out))
   prove every one in reactions { one.is_judged_rightly(left_out.listed, known.species) }
   repeats = duplicates.find(reactions, known.species)
+  likely = duplicates.find_likely(repeats, reactions, left_out.listed, known.species)
   proof duplicates.reorderings_are_found(
     repeats,
     reactions,
@@ -162,7 +163,7 @@ export fn read(source: [u8]) -> Mechanism fails Unreadable {
   )
 
   warnings.append(reaction.warnings_about(reactions))
-  about_repeats = duplicates.warnings_about(repeats, reactions, left_out.listed, known.species)
+  about_repeats = duplicates.warnings_about(repeats, likely, reactions)
   warnings.extend(about_repeats)
   warnings.append(raw_text.warnings_about(raw))
   warnings.sort_by(found => (found.position.line, found.position.column))

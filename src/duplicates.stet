@@ -13,6 +13,16 @@ import ./warning { Warning, WarningKind }
 // `original` is the first reaction with the same ingredients, and products apart from M and hv.
 pub data Duplicate { reaction: Size, original: Size }
 
+// It isn't a duplicate, but its products differ from `original`'s only in M, hv and the species
+// that are listed as unwritten. `original` is the first such reaction, and neither is open.
+pub data LikelyDuplicate { reaction: Size, original: Size }
+
+// A reaction's ingredients and the products that are compared, in a form that a Map can look up.
+type SortedSides = (List<Term>, List<Term>)
+
+// The key at index `later` is equal to the one at `first`, and to none before that.
+data Repeat { later: Size, first: Size }
+
 // Sides are `==` whatever their order. Labels, rates, and M and hv on the right play no part.
 pub spec fn are_same(a: Reaction, b: Reaction, species: [Species]) -> Bool {
   a.ingredients == b.ingredients and every index: Size {
@@ -69,8 +79,8 @@ pub spec fn has_every_reordering(found: [Duplicate], equations: [Equation]) -> B
   }
 }
 
-// Like `are_same`, but listed products play no part either, and an open reaction is like no other.
-spec fn are_alike(a: Reaction, b: Reaction, listed: [Listed], species: [Species]) -> Bool {
+// Like `are_same`, but listed products play no part either, and an open reaction matches no other.
+spec fn are_likely_same(a: Reaction, b: Reaction, listed: [Listed], species: [Species]) -> Bool {
   a.balance is not :open
     and b.balance is not :open
     and a.ingredients == b.ingredients
@@ -86,7 +96,7 @@ spec fn is_called_a_repeat(one: Reaction, warnings: [Warning]) -> Bool {
     or warning.is_among(:likely_duplicate, one.position, warnings)
 }
 
-pub spec fn warns_of_each_likeness(
+pub spec fn warns_of_each_likely_duplicate(
   warnings: [Warning],
   reactions: [Reaction],
   listed: [Listed],
@@ -94,7 +104,7 @@ pub spec fn warns_of_each_likeness(
 ) -> Bool {
   every later in 0..reactions.size {
     every earlier in 0..later {
-      if are_alike(reactions[earlier], reactions[later], listed, species) {
+      if are_likely_same(reactions[earlier], reactions[later], listed, species) {
         is_called_a_repeat(reactions[later], warnings)
       }
     }
@@ -123,15 +133,99 @@ pub spec fn warns_of_each_restyling(warnings: [Warning], reactions: [Reaction]) 
 pub fn find(reactions: [Reaction], species: [Species]) -> List<Duplicate> {
   claim are_the_duplicates(result, reactions, species)
 
+  repeats_in(keys_of(reactions, [], species), _ => true)
+    .map(one => Duplicate { reaction: one.later, original: one.first })
+}
+
+// `found` are the duplicates, which aren't reported again.
+pub fn find_likely(
+  found: [Duplicate],
+  reactions: [Reaction],
+  listed: [Listed],
+  species: [Species],
+) -> List<LikelyDuplicate> {
+  proved require are_the_duplicates(found, reactions, species)
+  claim every one in result { one.original < one.reaction < reactions.size }
+  claim every later in 0..reactions.size {
+    every earlier in 0..later {
+      if are_likely_same(reactions[earlier], reactions[later], listed, species) {
+        found.any(one => one.reaction == later) or result.any(one => one.reaction == later)
+      }
+    }
+  }
+
+  // With nothing listed, the search would only find duplicates again.
+  if listed.is_empty() { return [] }
+
+  reported = Set.of(found.map(one => one.reaction))
+  repeats_in(keys_of(reactions, listed, species), at => reactions[at].balance is not :open)
+    .filter(one => not reported.has(one.later))
+    .map(one => LikelyDuplicate { reaction: one.later, original: one.first })
+}
+
+pub fn warnings_about(
+  found: [Duplicate],
+  likely: [LikelyDuplicate],
+  reactions: [Reaction],
+) -> List<Warning> {
+  claim every one in found {
+    warning.is_among(:duplicate, reactions[one.reaction].position, result)
+  }
+
+  claim every one in likely {
+    warning.is_among(:likely_duplicate, reactions[one.reaction].position, result)
+  }
+
+  of_duplicates = found.map(
+    one => warning_of(:duplicate, "a duplicate", reactions[one.reaction], reactions[one.original])
+  )
+
+  of_likely = likely.map(
+    one => warning_of(
+      :likely_duplicate,
+      "a likely duplicate",
+      reactions[one.reaction],
+      reactions[one.original],
+    )
+  )
+
+  of_duplicates + of_likely
+}
+
+fn warning_of(kind: WarningKind, what: Str, repeat: Reaction, original: Reaction) -> Warning {
+  message = "this is {what} of the reaction on line {original.position.line}"
+  Warning { position: repeat.position, kind, message }
+}
+
+spec fn plays_no_part(product: Size, ignored: [Listed], species: [Species]) -> Bool {
+  species.get(product)?.kind is some(:third_body | :photon)
+    or ignored.any(one => one.species == product)
+}
+
+spec fn match_apart_from(ignored: [Listed], a: Reaction, b: Reaction, species: [Species]) -> Bool {
+  a.ingredients == b.ingredients and every index: Size {
+    a.products.get(index) == b.products.get(index) or plays_no_part(index, ignored, species)
+  }
+}
+
+// Returns a key for each reaction. Two are equal just when their reactions match.
+fn keys_of(reactions: [Reaction], ignored: [Listed], species: [Species]) -> List<SortedSides> {
+  claim result.size == reactions.size
+  claim every i in 0..result.size {
+    every j in 0..result.size {
+      (result[i] == result[j]) == match_apart_from(ignored, reactions[i], reactions[j], species)
+    }
+  }
+
   keys = reactions.map(
     one => (
       side.sorted_terms(one.ingredients),
-      side.sorted_terms(chemicals_in(one.products, species)),
+      side.sorted_terms(compared_products(one, ignored, species)),
     )
   )
   prove every i in 0..keys.size {
     every j in 0..keys.size {
-      (keys[i] == keys[j]) == are_same(reactions[i], reactions[j], species)
+      (keys[i] == keys[j]) == match_apart_from(ignored, reactions[i], reactions[j], species)
     }
   } by {
     side.sorted_terms_identify(
@@ -140,134 +234,66 @@ pub fn find(reactions: [Reaction], species: [Species]) -> List<Duplicate> {
       keys[i].0,
       keys[j].0,
     )
-
-    // The same goes for the products.
     side.sorted_terms_identify(
-      chemicals_in(reactions[i].products, species),
-      chemicals_in(reactions[j].products, species),
+      compared_products(reactions[i], ignored, species),
+      compared_products(reactions[j], ignored, species),
       keys[i].1,
       keys[j].1,
     )
   }
 
-  repeats_in(keys)
+  keys
 }
 
 // M and hv are never gained, so a solver does the same whether or not they're written as products.
-fn chemicals_in(products: Side, species: [Species]) -> Side {
+fn compared_products(one: Reaction, ignored: [Listed], species: [Species]) -> Side {
   claim every index: Size {
     result.get(index)
-      == if species.get(index)?.kind is some(:third_body | :photon) {
-        none
-      } else {
-        products.get(index)
-      }
+      == if plays_no_part(index, ignored, species) { none } else { one.products.get(index) }
   }
 
-  products.filter((index, _) => species[index].kind == :chemical)
-}
-
-// Warns of each duplicate, and of each other reaction that's like an earlier one.
-pub fn warnings_about(
-  found: [Duplicate],
-  reactions: [Reaction],
-  listed: [Listed],
-  species: [Species],
-) -> List<Warning> {
-  proved require are_the_duplicates(found, reactions, species)
-  claim every one in found {
-    warning.is_among(:duplicate, reactions[one.reaction].position, result)
-  }
-
-  claim warns_of_each_likeness(result, reactions, listed, species)
-
-  certain = found.map(one => one.warning(:duplicate, "a duplicate", reactions))
-
-  // With nothing listed, only duplicates are alike.
-  if listed.is_empty() { return certain }
-
-  reported = Set.of(found.map(one => one.reaction))
-  likely = find_alike(reactions, listed, species).filter(one => not reported.has(one.reaction))
-  certain + likely.map(one => one.warning(:likely_duplicate, "a likely duplicate", reactions))
-}
-
-fn Duplicate.warning(self, kind: WarningKind, what: Str, reactions: [Reaction]) -> Warning {
-  message = "this is {what} of the reaction on line {reactions[@original].position.line}"
-  Warning { position: reactions[@reaction].position, kind, message }
-}
-
-// Pairs each reaction that's like an earlier one with the first of those.
-fn find_alike(reactions: [Reaction], listed: [Listed], species: [Species]) -> List<Duplicate> {
-  claim every one in result { one.original < one.reaction < reactions.size }
-  claim every later in 0..reactions.size {
-    every earlier in 0..later {
-      if are_alike(reactions[earlier], reactions[later], listed, species) {
-        result.any(one => one.reaction == later)
-      }
-    }
-  }
-
-  products = reactions.map(one => unlisted_in(chemicals_in(one.products, species), listed))
-  keys = List.filled_by(
-    reactions.size,
-    at => (
-      side.sorted_terms(reactions[at].ingredients),
-      side.sorted_terms(products[at]),
-      reactions[at].balance is :open,
-    ),
+  one.products.filter(
+    (index, _) => species[index].kind == :chemical and ignored.all(other => other.species != index)
   )
-  prove every i in 0..keys.size {
-    every j in 0..keys.size {
-      if are_alike(reactions[i], reactions[j], listed, species) { keys[i] == keys[j] }
-    }
-  } by {
-    side.sorted_terms_identify(
-      reactions[i].ingredients,
-      reactions[j].ingredients,
-      keys[i].0,
-      keys[j].0,
-    )
-    side.sorted_terms_identify(products[i], products[j], keys[i].1, keys[j].1)
-  }
-
-  // An open reaction's key only matches another's, as those of `-> CO2` and `-> H2O` may.
-  repeats_in(keys).filter(one => reactions[one.reaction].balance is not :open)
 }
 
-fn unlisted_in(products: Side, listed: [Listed]) -> Side {
-  claim every index: Size {
-    result.get(index)
-      == if listed.any(one => one.species == index) { none } else { products.get(index) }
-  }
-
-  products.filter((index, _) => not listed.any(one => one.species == index))
-}
-
-fn repeats_in<K: Key + Copy>(keys: [K]) -> List<Duplicate> {
+// Searches just the keys at whose indexes `is_compared` is true.
+fn repeats_in(keys: [SortedSides], is_compared: pure fn(Size) -> Bool) -> List<Repeat> {
   claim every one in result {
-    one.original < one.reaction < keys.size
-      and keys[one.original] == keys[one.reaction]
-      and every earlier in 0..one.original { keys[earlier] != keys[one.reaction] }
+    one.first < one.later < keys.size
+      and keys[one.first] == keys[one.later]
+      and every earlier in 0..one.first {
+        not is_compared(earlier) or keys[earlier] != keys[one.later]
+      }
   }
 
   claim every later in 0..keys.size {
     every earlier in 0..later {
-      if keys[earlier] == keys[later] { result.any(one => one.reaction == later) }
+      if is_compared(earlier) and is_compared(later) and keys[earlier] == keys[later] {
+        result.any(one => one.later == later)
+      }
     }
   }
 
-  claim result.strictly_sorted((a, b) => a.reaction < b.reaction)
+  claim result.strictly_sorted((a, b) => a.later < b.later)
 
-  var originals = Map<K, Size>(), found = List<Duplicate>()
+  var firsts = Map<SortedSides, Size>(), found = List<Repeat>()
   for index, key in keys {
-    invariant every seen, first in originals {
-      first < index and keys[first] == seen and every earlier in 0..first { keys[earlier] != seen }
+    invariant every done in 0..index {
+      if is_compared(done) { firsts.has(keys[done]) }
     }
 
-    if originals.get(key) is some(original) {
-      found.push(Duplicate { reaction: index, original })
+    invariant every seen, first in firsts {
+      first < index
+        and keys[first] == seen
+        and every earlier in 0..first { not is_compared(earlier) or keys[earlier] != seen }
+    }
+
+    if not is_compared(index) { continue }
+    if firsts.get(key) is some(first) {
+      found.push(Repeat { later: index, first })
     } else {
-      originals[key] = index
+      firsts[key] = index
     }
   }
 

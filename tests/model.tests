@@ -82,10 +82,10 @@ fn Model.balance(self, equation: Equation) -> Text {
 }
 
 fn Model.original_of(self, at: Size) -> Size? {
-  @entries[..at].find_where(earlier => @are_alike(earlier, @entries[at]))
+  @entries[..at].find_where(earlier => @are_duplicates(earlier, @entries[at]))
 }
 
-fn Model.are_alike(self, a: Entry, b: Entry) -> Bool {
+fn Model.are_duplicates(self, a: Entry, b: Entry) -> Bool {
   for index, substance in @species {
     if a.totals[index].0 != b.totals[index].0 { return false }
     if a.totals[index].1 != b.totals[index].1 and not substance.is_built_in() { return false }
@@ -271,7 +271,8 @@ fn usual_declarations() -> Line {
 }
 
 test "the reader agrees with the model" (drafted: List<Line>, extra: Term, is_declared: Bool) {
-  // Generated reactions are seldom alike, balanced or even checked, so some that are get added.
+  // Generated reactions are seldom duplicates, balanced or even checked, so some that are get
+  // added.
   var lines = copy drafted
   for line in drafted {
     :reaction(one) = line.statement else continue

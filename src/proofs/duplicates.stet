@@ -99,9 +99,9 @@ pub proof fn repeats_stay_warned_of(
   listed: [Listed],
   species: [Species],
 ) {
-  require warns_of_each_likeness(own, reactions, listed, species)
+  require warns_of_each_likely_duplicate(own, reactions, listed, species)
   require every one in own { warnings.has(one) }
   require every one in reactions { one.is_judged_rightly(listed, species) }
-  claim warns_of_each_likeness(warnings, reactions, listed, species)
+  claim warns_of_each_likely_duplicate(warnings, reactions, listed, species)
   claim warns_of_each_restyling(warnings, reactions)
 }
