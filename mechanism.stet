@@ -30,6 +30,8 @@ pub data Mechanism {
 export fn read(source: [u8]) -> Mechanism fails Unreadable {
   spec raw_lines = raw_text.split(source).lines
 
+  // --- Refused and cut texts ---
+
   // A text is refused only for a line that doesn't parse, for declarations that clash, or for a
   // name that can't be listed as unwritten.
   claim succeeds
@@ -40,6 +42,19 @@ export fn read(source: [u8]) -> Mechanism fails Unreadable {
   // The caller gets every mistake that the parser found.
   claim if syntax.parse(raw_lines) fails unreadable { fails unreadable }
 
+  // A reaction was read up to its LF, or else there's a warning on its line.
+  claim if succeeds {
+    every one in result.reactions {
+      raw_text.has_line_end(source, one.position.line)
+        or result.warnings.any(
+          found => found.kind == :missing_line_end and found.position.line == one.position.line
+        )
+    }
+  }
+
+  // --- Species ---
+
+  // Each declared species is there, no name is there twice, and no formula is guessed.
   claim if succeeds and syntax.parse(raw_lines) returns parsed {
     catalog.are_as_declared(result.species, catalog.declarations_in(parsed))
   }
@@ -55,9 +70,34 @@ export fn read(source: [u8]) -> Mechanism fails Unreadable {
     }
   }
 
+  // --- Reactions and their table ---
+
   // Every reaction of the text is returned as it was written, in order, and no other is.
   claim if succeeds and syntax.parse(raw_lines) returns parsed {
     reaction.are_readings_of(result.reactions, reaction.equations_in(parsed), result.species)
+  }
+
+  // No ingredient is missing from a rate law, even if it's on the right too.
+  claim if succeeds and syntax.parse(raw_lines) returns parsed {
+    every at, equation in reaction.equations_in(parsed) {
+      result.reactions[at].keeps_ingredients_of(equation, result.species)
+    }
+  }
+
+  // The table has one exact entry for each amount that a reaction changes, and no others.
+  claim if succeeds {
+    changes.is_table_of(result.changes, result.species, result.reactions)
+  }
+
+  // --- Verdicts ---
+
+  // Each reaction has the right verdict, atom counts, unwritten amounts and assistants. So it's
+  // completed whenever it can be, by just the species and signs that the text lists.
+  claim if succeeds and syntax.parse(raw_lines) returns parsed {
+    any listed: List<Listed> {
+      unwritten.stand_for(listed, unwritten.listings_in(parsed), result.species)
+        and every one in result.reactions { one.is_judged_rightly(listed, result.species) }
+    }
   }
 
   // Whatever is listed, a completed reaction neither makes atoms nor loses them.
@@ -69,25 +109,14 @@ export fn read(source: [u8]) -> Mechanism fails Unreadable {
     }
   }
 
-  // No ingredient is missing from a rate law, even if it's on the right too.
-  claim if succeeds and syntax.parse(raw_lines) returns parsed {
-    every at, equation in reaction.equations_in(parsed) {
-      result.reactions[at].keeps_ingredients_of(equation, result.species)
-    }
-  }
-
-  // A reaction is completed whenever it can be, by just the species and signs that the text lists.
-  claim if succeeds and syntax.parse(raw_lines) returns parsed {
-    any listed: List<Listed> {
-      unwritten.stand_for(listed, unwritten.listings_in(parsed), result.species)
-        and every one in result.reactions { one.is_judged_rightly(listed, result.species) }
-    }
-  }
-
+  // A chemist who only looks at the warnings misses no unbalanced reaction.
   claim if succeeds {
-    is_table_of(result.changes, result.species, result.reactions)
+    reaction.warns_of_each_unbalanced(result.warnings, result.reactions)
   }
 
+  // --- Duplicates and likely duplicates ---
+
+  // Just the reactions that repeat an earlier one are duplicates, and each points to the first.
   claim if succeeds {
     duplicates.are_the_duplicates(result.duplicates, result.reactions, result.species)
   }
@@ -97,18 +126,14 @@ export fn read(source: [u8]) -> Mechanism fails Unreadable {
     duplicates.has_every_reordering(result.duplicates, reaction.equations_in(parsed))
   }
 
-  // A chemist who only looks at the warnings misses no unbalanced reaction and no duplicate.
-  claim if succeeds {
-    reaction.warns_of_each_unbalanced(result.warnings, result.reactions)
-  }
-
+  // Each duplicate has a warning.
   claim if succeeds {
     every repeat in result.duplicates {
       warning.is_among(:duplicate, result.reactions[repeat.reaction].position, result.warnings)
     }
   }
 
-  // Nor do they miss a repeat whose products differ in the species that the text lists.
+  // Each likely duplicate has a warning, going by the species that the text lists as unwritten.
   claim if succeeds and syntax.parse(raw_lines) returns parsed {
     any listed: List<Listed> {
       unwritten.stand_for(listed, unwritten.listings_in(parsed), result.species)
@@ -121,16 +146,6 @@ export fn read(source: [u8]) -> Mechanism fails Unreadable {
   // A reaction isn't counted twice in silence, whether or not it shows its unwritten products.
   claim if succeeds {
     duplicates.warns_of_each_restyling(result.warnings, result.reactions)
-  }
-
-  // A reaction was read up to its LF, or else there's a warning on its line.
-  claim if succeeds {
-    every one in result.reactions {
-      raw_text.has_line_end(source, one.position.line)
-        or result.warnings.any(
-          found => found.kind == :missing_line_end and found.position.line == one.position.line
-        )
-    }
   }
 
   raw = raw_text.split(source)
@@ -174,41 +189,9 @@ export fn read(source: [u8]) -> Mechanism fails Unreadable {
   Mechanism {
     species: known.species,
     reactions,
-    changes: tabulate(known.species, reactions),
+    changes: changes.tabulate(known.species, reactions),
     duplicates: repeats,
     warnings,
     tidy: tidy.write(lines),
   }
-}
-
-// Every entry is exact and belongs there, none is missing, and none is repeated.
-pub spec fn is_table_of(entries: [Change], species: [Species], reactions: [Reaction]) -> Bool {
-  every entry in entries {
-    reactions.get(entry.reaction) is some(one)
-      and entry.is_exact(one.ingredients, one.products)
-      and changes.belongs_in_table(entry.species, species, one.ingredients, one.products)
-  }
-    and every at, one in reactions {
-      every index: Size {
-        if changes.belongs_in_table(index, species, one.ingredients, one.products) {
-          entries.any(entry => entry.reaction == at and entry.species == index)
-        }
-      }
-    }
-    and entries.strictly_sorted(
-      (a, b) => a.reaction < b.reaction or (a.reaction == b.reaction and a.species < b.species)
-    )
-}
-
-fn tabulate(species: [Species], reactions: [Reaction]) -> List<Change> {
-  claim is_table_of(result, species, reactions)
-
-  var entries = List<Change>()
-  for index, one in reactions {
-    invariant is_table_of(entries, species, reactions[..index])
-
-    entries.append(changes.row(index, species, one.ingredients, one.products))
-  }
-
-  entries
 }

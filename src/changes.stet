@@ -2,6 +2,7 @@
 
 import ./catalog { Species }
 import ./fraction { Fraction }
+import ./reaction { Reaction }
 import ./side { Side, amount_in }
 
 // A species that a reaction uses up or makes. `net` is `gain` minus `loss`, and is never 0.
@@ -30,7 +31,7 @@ pub fn assistants(species: [Species], left: Side, right: Side) -> List<Size> {
   taking_part(left, right).filter(index => not is_changed(index, species, left, right))
 }
 
-pub spec fn belongs_in_table(index: Size, species: [Species], left: Side, right: Side) -> Bool {
+spec fn belongs_in_table(index: Size, species: [Species], left: Side, right: Side) -> Bool {
   species.get(index)?.kind == :chemical
     and not side.ratio_in(left, index).equals(side.ratio_in(right, index))
 }
@@ -48,15 +49,47 @@ pub spec fn are_the_assistants(
   } and indexes.strictly_sorted((a, b) => a < b)
 }
 
-pub spec fn Change.is_exact(self, left: Side, right: Side) -> Bool {
+spec fn Change.is_exact(self, left: Side, right: Side) -> Bool {
   @loss.ratio() == side.ratio_in(left, @species)
     and @gain.ratio() == side.ratio_in(right, @species)
     and @net.is_exactly(@gain.ratio().plus(@loss.ratio().times(-1)))
 }
 
-// Returns one reaction's part of the table, in order of species.
-pub fn row(reaction: Size, species: [Species], left: Side, right: Side) -> List<Change> {
-  claim every change in result { change.reaction == reaction and change.is_exact(left, right) }
+// Every entry is exact and belongs there, none is missing, and none is repeated.
+pub spec fn is_table_of(entries: [Change], species: [Species], reactions: [Reaction]) -> Bool {
+  every entry in entries {
+    reactions.get(entry.reaction) is some(one)
+      and entry.is_exact(one.ingredients, one.products)
+      and belongs_in_table(entry.species, species, one.ingredients, one.products)
+  }
+    and every at, one in reactions {
+      every index: Size {
+        if belongs_in_table(index, species, one.ingredients, one.products) {
+          entries.any(entry => entry.reaction == at and entry.species == index)
+        }
+      }
+    }
+    and entries.strictly_sorted(
+      (a, b) => a.reaction < b.reaction or (a.reaction == b.reaction and a.species < b.species)
+    )
+}
+
+pub fn tabulate(species: [Species], reactions: [Reaction]) -> List<Change> {
+  claim is_table_of(result, species, reactions)
+
+  var entries = List<Change>()
+  for index, one in reactions {
+    invariant is_table_of(entries, species, reactions[..index])
+
+    entries.append(row(index, species, one.ingredients, one.products))
+  }
+
+  entries
+}
+
+// Returns the entries of the reaction whose index is `at`, in order of species.
+fn row(at: Size, species: [Species], left: Side, right: Side) -> List<Change> {
+  claim every change in result { change.reaction == at and change.is_exact(left, right) }
 
   // A solver would miss a change that's left out, and double one that's repeated.
   claim every index: Size {
@@ -68,6 +101,6 @@ pub fn row(reaction: Size, species: [Species], left: Side, right: Side) -> List<
   taking_part(left, right).filter(index => is_changed(index, species, left, right)).map(index => {
     loss = amount_in(left, index)
     gain = amount_in(right, index)
-    Change { reaction, species: index, loss, gain, net: gain.minus(loss) }
+    Change { reaction: at, species: index, loss, gain, net: gain.minus(loss) }
   })
 }
