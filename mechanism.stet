@@ -9,7 +9,7 @@ import ./src/raw_text
 import ./src/reaction { Reaction }
 import ./src/syntax { Unreadable }
 import ./src/tidy
-import ./src/unwritten { Listed, Unwritten }
+import ./src/unwritten { Listed, UnwrittenList }
 import ./src/warning { Warning }
 
 // Species and reactions refer to each other by their indexes in these lists.
@@ -158,18 +158,18 @@ export fn read(source: [u8]) -> Mechanism fails Unreadable {
 
   var warnings = List<Warning>()
   (declared, clashes) = Catalog.declared_in(lines, edit warnings)
-  (left_out, bad_listings) = Unwritten.listed_in(lines, declared, edit warnings)
+  (unwritten_list, bad_listings) = UnwrittenList.listed_in(lines, declared, edit warnings)
   mistakes = (clashes + bad_listings).sorted_by(bad => (bad.position.line, bad.position.column))
   if not mistakes.is_empty() { fail Unreadable { mistakes } }
 
   var known = declared
-  written = reaction.written_in(lines, edit known, edit warnings)
-  prove left_out.has_formulas_of(known.species)
-  prove unwritten.stand_for(left_out.listed, unwritten.listings_in(lines), known.species)
-  reactions = written.map(one => Reaction.of(one, known.species, left_out))
-  prove every one in reactions { one.is_judged_rightly(left_out.listed, known.species) }
+  indexed = reaction.index_equations(lines, edit known, edit warnings)
+  prove unwritten_list.has_formulas_of(known.species)
+  prove unwritten.stand_for(unwritten_list.listed, unwritten.listings_in(lines), known.species)
+  reactions = indexed.map(one => Reaction.of(one, known.species, unwritten_list))
+  prove every one in reactions { one.is_judged_rightly(unwritten_list.listed, known.species) }
   repeats = duplicates.find(reactions, known.species)
-  likely = duplicates.find_likely(repeats, reactions, left_out.listed, known.species)
+  likely = duplicates.find_likely(repeats, reactions, unwritten_list.listed, known.species)
   proof duplicates.reorderings_are_found(
     repeats,
     reactions,
@@ -183,7 +183,7 @@ export fn read(source: [u8]) -> Mechanism fails Unreadable {
   warnings.append(raw_text.warnings_about(raw))
   warnings.sort_by(found => (found.position.line, found.position.column))
   proof duplicates.repeats_stay_warned_of(
-    about_repeats, warnings, reactions, left_out.listed, known.species,
+    about_repeats, warnings, reactions, unwritten_list.listed, known.species,
   )
 
   Mechanism {

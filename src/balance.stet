@@ -4,7 +4,7 @@ import ./catalog { Species }
 import ./completion
 import ./fraction { Fraction, Ratio }
 import ./side { Side }
-import ./unwritten { Listed, Unwritten }
+import ./unwritten { Listed, UnwrittenList }
 
 pub type Balance = balanced | unbalanced | unchecked | open | completed
 
@@ -73,7 +73,8 @@ pub spec fn are_the_unwritten(
   right: Side,
 ) -> Bool {
   if balance is not :completed { return amounts.is_empty() }
-  completion.completes(amounts, listed, species, left, right) and completion.are_tidy(amounts)
+  completion.completes(amounts, listed, species, left, right)
+    and completion.are_sorted_and_nonzero(amounts)
 }
 
 spec fn AtomCount.is_exact(self, species: [Species], left: Side, right: Side) -> Bool {
@@ -124,13 +125,13 @@ pub spec fn cover_every_element(
 // An unchecked reaction has no counts, since those of its known species alone would mislead.
 pub fn audit(
   species: [Species],
-  left_out: Unwritten,
+  unwritten_list: UnwrittenList,
   left: Side,
   right: Side,
 ) -> (Balance, List<AtomCount>, Side) {
-  proved require left_out.has_formulas_of(species)
-  claim is_right(result.0, left_out.listed, species, left, right)
-  claim are_the_unwritten(result.2, result.0, left_out.listed, species, left, right)
+  proved require unwritten_list.has_formulas_of(species)
+  claim is_right(result.0, unwritten_list.listed, species, left, right)
+  claim are_the_unwritten(result.2, result.0, unwritten_list.listed, species, left, right)
   claim are_the_counts(result.1, species, left, right)
 
   counts = count_all(species, left, right) else return (:unchecked, [], Side())
@@ -142,7 +143,7 @@ pub fn audit(
   if counts.all(count => count.is_even()) { return (:balanced, counts, Side()) }
   if is_open(left, right) { return (:open, counts, Side()) }
 
-  amounts = completion.find(left_out, counts, species, left, right)
+  amounts = completion.find(unwritten_list, counts, species, left, right)
     else return (:unbalanced, counts, Side())
   (:completed, counts, amounts)
 }

@@ -10,7 +10,7 @@ import ./fraction { Fraction, Ratio }
 import ./side { Side }
 import ./span { Blend, Vector }
 import ./syntax { Sign }
-import ./unwritten { Listed, Unwritten }
+import ./unwritten { Listed, UnwrittenList }
 
 // The element balances once the amounts are written in, as more products.
 spec fn is_conserved_with(
@@ -58,8 +58,7 @@ pub spec fn completes(
     and balances_with(amounts, species, left, right)
 }
 
-// The amounts are in the order of the species, and none is 0.
-pub spec fn are_tidy(amounts: Side) -> Bool {
+pub spec fn are_sorted_and_nonzero(amounts: Side) -> Bool {
   amounts.keys().strictly_sorted((a, b) => a < b)
     and every _, amount in amounts { amount.ratio().top != 0 }
 }
@@ -67,28 +66,31 @@ pub spec fn are_tidy(amounts: Side) -> Bool {
 // Returns how much of each listed species a reaction makes, or none if it can't be completed.
 // `counts` are the atoms on its sides, which don't balance.
 pub fn find(
-  left_out: Unwritten,
+  unwritten_list: UnwrittenList,
   counts: [AtomCount],
   species: [Species],
   left: Side,
   right: Side,
 ) -> Side? {
-  proved require left_out.has_formulas_of(species)
+  proved require unwritten_list.has_formulas_of(species)
   proved require balance.cover_every_element(counts, species, left, right)
   proved require not every element: Text { balance.is_conserved(element, species, left, right) }
   claim if result is some(amounts) {
-    completes(amounts, left_out.listed, species, left, right) and are_tidy(amounts)
+    completes(amounts, unwritten_list.listed, species, left, right)
+      and are_sorted_and_nonzero(amounts)
   }
 
   claim if result is none {
     every amounts: Side {
-      not completes(amounts, left_out.listed, species, left, right)
+      not completes(amounts, unwritten_list.listed, species, left, right)
     }
   }
 
-  if left_out.listed.is_empty() {
-    prove every other: Side { not completes(other, left_out.listed, species, left, right) } by {
-      nothing_completes_with_no_list(other, left_out.listed, species, left, right)
+  if unwritten_list.listed.is_empty() {
+    prove every other: Side {
+      not completes(other, unwritten_list.listed, species, left, right)
+    } by {
+      nothing_completes_with_no_list(other, unwritten_list.listed, species, left, right)
     }
 
     return none
@@ -97,28 +99,35 @@ pub fn find(
   (lost, denominator) = atoms_lost(counts)
   proof counts_give_loss(counts, lost, denominator.value(), species, left, right)
   prove every other: Side {
-    if completes(other, left_out.listed, species, left, right) {
-      blend_of(other, left_out.listed, denominator.value()).makes(lost, left_out.span.formulas)
+    if completes(other, unwritten_list.listed, species, left, right) {
+      blend_of(other, unwritten_list.listed, denominator.value())
+        .makes(lost, unwritten_list.span.formulas)
     }
   } by {
-    balancing_makes_loss(other, left_out, lost, denominator, species, left, right)
+    balancing_makes_loss(other, unwritten_list, lost, denominator, species, left, right)
   }
 
-  numerators = try left_out.span.amounts_for(lost)
-  amounts = quotients(left_out.listed, numerators, denominator.mul(left_out.span.scale))
-  spec found = Blend { amounts: span.values_of(numerators), scale: left_out.span.scale.value() }
-  proof making_loss_balances(amounts, found, left_out, lost, denominator, species, left, right)
+  numerators = try unwritten_list.span.amounts_for(lost)
+  amounts = quotients(unwritten_list.listed, numerators, denominator.mul(unwritten_list.span.scale))
+  spec found = Blend {
+    amounts: span.values_of(numerators),
+    scale: unwritten_list.span.scale.value(),
+  }
+
+  proof making_loss_balances(
+    amounts, found, unwritten_list, lost, denominator, species, left, right,
+  )
 
   // No other amounts balance, so if these aren't allowed, none are.
   prove every other: Side {
-    if completes(other, left_out.listed, species, left, right) {
-      keep_to_signs(amounts, left_out.listed) and (if are_whole(other) { are_whole(amounts) })
+    if completes(other, unwritten_list.listed, species, left, right) {
+      keep_to_signs(amounts, unwritten_list.listed) and (if are_whole(other) { are_whole(amounts) })
     }
   } by {
-    same_blend_is_allowed_alike(amounts, found, other, left_out.listed, denominator)
+    same_blend_is_allowed_alike(amounts, found, other, unwritten_list.listed, denominator)
   }
 
-  if not has_right_signs(amounts, left_out.listed) { return none }
+  if not has_right_signs(amounts, unwritten_list.listed) { return none }
   if is_whole(left) and is_whole(right) and not is_whole(amounts) { return none }
   amounts
 }
@@ -151,7 +160,7 @@ fn quotients(listed: [Listed], numerators: [Integer], denominator: Integer) -> S
     listed.size == numerators.size,
     denominator.value() != 0
   claim are_listed(result, listed) and side.is_reduced(result)
-  claim are_tidy(result)
+  claim are_sorted_and_nonzero(result)
   claim are_quotients(result, listed, span.values_of(numerators), denominator.value())
 
   var amounts = Side()

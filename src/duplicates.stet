@@ -4,7 +4,7 @@ part proofs/duplicates
 
 import ./catalog { Species }
 import ./fraction { Fraction }
-import ./reaction { Reaction, Written }
+import ./reaction { Reaction, IndexedEquation }
 import ./side { Side, Term }
 import ./syntax { Equation }
 import ./unwritten { Listed }

@@ -6,11 +6,11 @@ import ./changes
 import ./raw_text { Position }
 import ./side { Side, Term }
 import ./syntax { Equation, Line, Parameter }
-import ./unwritten { Listed, Unwritten }
+import ./unwritten { Listed, UnwrittenList }
 import ./warning { Warning }
 
 // An equation whose names have been looked up. `label` is empty if it has none.
-pub data Written {
+pub data IndexedEquation {
   position: Position,
   label: Text,
   left: List<Term>,
@@ -48,7 +48,7 @@ pub spec fn stand_for(terms: [Term], named: [syntax.Term], species: [Species]) -
   }
 }
 
-pub spec fn Written.stands_for(self, equation: Equation, species: [Species]) -> Bool {
+pub spec fn IndexedEquation.stands_for(self, equation: Equation, species: [Species]) -> Bool {
   @position == equation.position
     and @label == (equation.label else "")
     and stand_for(@left, equation.left, species)
@@ -57,32 +57,36 @@ pub spec fn Written.stands_for(self, equation: Equation, species: [Species]) -> 
 }
 
 // Looks up the names in every reaction, and adds those that are new to the catalog.
-pub fn written_in(
+pub fn index_equations(
   lines: [Line],
   edit known: Catalog,
   edit warnings: List<Warning>,
-) -> List<Written> {
+) -> List<IndexedEquation> {
   claim known.extends(old known)
   claim result.size == equations_in(lines).size
   claim every at, one in result { one.stands_for(equations_in(lines)[at], known.species) }
 
-  var written = List<Written>()
+  var indexed = List<IndexedEquation>()
   for done, line in lines {
-    invariant written.size == equations_in(lines[..done]).size
+    invariant indexed.size == equations_in(lines[..done]).size
 
     if line.statement is :reaction(equation) {
-      written.push(Written.of(equation, edit known, edit warnings))
+      indexed.push(IndexedEquation.of(equation, edit known, edit warnings))
     }
   }
 
-  written
+  indexed
 }
 
-fn Written.of(equation: Equation, edit known: Catalog, edit warnings: List<Warning>) -> Written {
+fn IndexedEquation.of(
+  equation: Equation,
+  edit known: Catalog,
+  edit warnings: List<Warning>,
+) -> IndexedEquation {
   claim known.extends(old known)
   claim result.stands_for(equation, known.species)
 
-  Written {
+  IndexedEquation {
     position: equation.position,
     label: equation.label else "",
     left: look_up(equation.left, edit known, edit warnings),
@@ -103,23 +107,23 @@ fn look_up(terms: [syntax.Term], edit known: Catalog, edit warnings: List<Warnin
   found
 }
 
-pub spec fn Reaction.has_sides_of(self, written: Written) -> Bool {
-  side.is_sum_of(@ingredients, written.left)
+pub spec fn Reaction.has_sides_of(self, indexed: IndexedEquation) -> Bool {
+  side.is_sum_of(@ingredients, indexed.left)
     and side.is_reduced(@ingredients)
-    and side.is_sum_of(@products, written.right)
+    and side.is_sum_of(@products, indexed.right)
     and side.is_reduced(@products)
 }
 
-pub spec fn Reaction.is_made_from(self, written: Written) -> Bool {
-  @has_sides_of(written)
-    and @position == written.position
-    and @label == written.label
-    and identical(@rate, written.rate)
+pub spec fn Reaction.is_made_from(self, indexed: IndexedEquation) -> Bool {
+  @has_sides_of(indexed)
+    and @position == indexed.position
+    and @label == indexed.label
+    and identical(@rate, indexed.rate)
 }
 
 pub spec fn Reaction.is_reading_of(self, equation: Equation, species: [Species]) -> Bool {
-  any written: Written {
-    written.stands_for(equation, species) and @is_made_from(written)
+  any indexed: IndexedEquation {
+    indexed.stands_for(equation, species) and @is_made_from(indexed)
   }
 }
 
@@ -145,27 +149,31 @@ pub spec fn Reaction.is_judged_rightly(self, listed: [Listed], species: [Species
     and changes.are_the_assistants(@assistants, species, @ingredients, @products)
 }
 
-pub fn Reaction.of(written: Written, species: [Species], left_out: Unwritten) -> Reaction {
-  proved require left_out.has_formulas_of(species)
+pub fn Reaction.of(
+  indexed: IndexedEquation,
+  species: [Species],
+  unwritten_list: UnwrittenList,
+) -> Reaction {
+  proved require unwritten_list.has_formulas_of(species)
 
   // A species stays an ingredient whether or not it's on the right too.
   claim every index: Size {
-    result.ingredients.has(index) == written.left.any(term => term.species == index)
+    result.ingredients.has(index) == indexed.left.any(term => term.species == index)
   }
 
-  claim result.is_made_from(written)
-  claim result.is_judged_rightly(left_out.listed, species)
+  claim result.is_made_from(indexed)
+  claim result.is_judged_rightly(unwritten_list.listed, species)
 
-  ingredients = side.add_up(written.left)
-  products = side.add_up(written.right)
-  (verdict, atoms, amounts) = balance.audit(species, left_out, ingredients, products)
+  ingredients = side.add_up(indexed.left)
+  products = side.add_up(indexed.right)
+  (verdict, atoms, amounts) = balance.audit(species, unwritten_list, ingredients, products)
   Reaction {
-    position: written.position,
-    label: written.label,
+    position: indexed.position,
+    label: indexed.label,
     ingredients,
     products,
     assistants: changes.assistants(species, ingredients, products),
-    rate: written.rate,
+    rate: indexed.rate,
     balance: verdict,
     atoms,
     unwritten: amounts,

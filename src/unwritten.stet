@@ -9,8 +9,8 @@ import ./warning { Warning }
 // `species` is an index into the mechanism's species.
 pub data Listed { species: Size, sign: Sign }
 
-// `span` has the formula of each listed species, in the same order.
-pub type Unwritten { pub readonly listed: List<Listed>, pub readonly span: Span }
+// The species on all of a text's `unwritten` lines. `span` has their formulas, in the same order.
+pub type UnwrittenList { pub readonly listed: List<Listed>, pub readonly span: Span }
   claim @listed.size == @span.formulas.size and are_distinct(@listed)
 
 pub spec fn are_distinct(listed: [Listed]) -> Bool {
@@ -19,7 +19,7 @@ pub spec fn are_distinct(listed: [Listed]) -> Bool {
   }
 }
 
-pub spec fn Unwritten.has_formulas_of(self, species: [Species]) -> Bool {
+pub spec fn UnwrittenList.has_formulas_of(self, species: [Species]) -> Bool {
   @listed.size == @span.formulas.size and every at, one in @listed {
     one.species < species.size and species[one.species].formula == @span.formulas[at]
   }
@@ -78,11 +78,11 @@ pub spec fn is_catalog_of(declared: Catalog, declarations: [Declaration]) -> Boo
 }
 
 // Collects the listings, which apply to the whole text. The catalog has just what's declared.
-pub fn Unwritten.listed_in(
+pub fn UnwrittenList.listed_in(
   lines: [Line],
   declared: Catalog,
   edit warnings: List<Warning>,
-) -> (Unwritten, List<Mistake>) {
+) -> (UnwrittenList, List<Mistake>) {
   spec declarations = catalog.declarations_in(lines)
   claim result.0.has_formulas_of(declared.species)
   claim if result.1.is_empty() {
@@ -94,11 +94,11 @@ pub fn Unwritten.listed_in(
   }
 
   listings = lines.flat_map(line => if line.statement is :unwritten(found) { found } else { [] })
-  var unwritten = Unwritten { listed: [], span: Span.new() }, firsts = Map<Text, Size>()
+  var list = UnwrittenList { listed: [], span: Span.new() }, firsts = Map<Text, Size>()
   var mistakes = List<Mistake>()
   for at, listing in listings {
-    invariant unwritten.has_formulas_of(declared.species)
-    invariant every one in unwritten.listed { firsts.has(declared.species[one.species].name) }
+    invariant list.has_formulas_of(declared.species)
+    invariant every one in list.listed { firsts.has(declared.species[one.species].name) }
     invariant every key, first in firsts { first < at and listings[first].name.text == key }
     invariant if mistakes.is_empty() {
       every done in listings[..at] {
@@ -106,16 +106,14 @@ pub fn Unwritten.listed_in(
       }
     }
 
-    invariant if mistakes.is_empty() {
-      stand_for(unwritten.listed, listings[..at], declared.species)
-    }
+    invariant if mistakes.is_empty() { stand_for(list.listed, listings[..at], declared.species) }
 
     invariant if is_catalog_of(declared, declarations) {
       mistakes.is_empty() == are_valid(listings[..at], declarations)
     }
 
     invariant if is_catalog_of(declared, declarations) and mistakes.is_empty() {
-      unwritten.span.formulas == formulas_of(listings[..at], declarations)
+      list.span.formulas == formulas_of(listings[..at], declarations)
     }
 
     proof catalog_has_formula(declared, declarations, listing.name.text)
@@ -139,12 +137,12 @@ pub fn Unwritten.listed_in(
 
     prove if is_catalog_of(declared, declarations) and mistakes.is_empty() {
       may_follow(listing, listings[..at], declarations)
-        == not span.can_be_made(atoms, unwritten.span.formulas)
+        == not span.can_be_made(atoms, list.span.formulas)
     } by {
       if formula_of(name, declarations) is some(same) {
         span.equal_formulas_make_alike(
           atoms,
-          unwritten.span.formulas,
+          list.span.formulas,
           same,
           formulas_of(listings[..at], declarations),
         )
@@ -152,19 +150,19 @@ pub fn Unwritten.listed_in(
     }
 
     firsts[name] = at
-    if unwritten.span.parts_of(atoms) is some(parts) {
-      names = parts.map(part => declared.species[unwritten.listed[part].species].name).join(" and ")
+    if list.span.parts_of(atoms) is some(parts) {
+      names = parts.map(part => declared.species[list.listed[part].species].name).join(" and ")
       message = "{name} can be made from {names}, so nobody could say which was left out"
       mistakes.push(Mistake { position, message })
     } else {
-      unwritten.add(Listed { species: index, sign: listing.sign }, atoms)
+      list.add(Listed { species: index, sign: listing.sign }, atoms)
     }
   }
 
-  (unwritten, mistakes)
+  (list, mistakes)
 }
 
-fn Unwritten.add(edit self, one: Listed, atoms: Formula) {
+fn UnwrittenList.add(edit self, one: Listed, atoms: Formula) {
   proved require every other in @listed { other.species != one.species }
   claim @listed == old @listed + [one] and identical(@span.formulas, old @span.formulas + [atoms])
 

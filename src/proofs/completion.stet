@@ -216,37 +216,41 @@ proof fn total_after_term(
 // Adding up by term gives the same as adding up by listed species.
 proof fn atoms_are_total(
   terms: [MapEntry<Size, Fraction>],
-  left_out: Unwritten,
+  unwritten_list: UnwrittenList,
   species: [Species],
   element: Str,
 ) {
-  require left_out.has_formulas_of(species)
-  require every term in terms { left_out.listed.any(one => one.species == term.key) }
+  require unwritten_list.has_formulas_of(species)
+  require every term in terms { unwritten_list.listed.any(one => one.species == term.key) }
   claim balance.atoms_in(terms, species, element) == Ratio {
-    top: span.total_in(shares_of(terms, left_out.listed), left_out.span.formulas, element),
+    top: span.total_in(
+      shares_of(terms, unwritten_list.listed),
+      unwritten_list.span.formulas,
+      element,
+    ),
     bottom: bottom_of(terms),
   }
 
   decreases terms.size
 
-  shares = shares_of(terms, left_out.listed)
+  shares = shares_of(terms, unwritten_list.listed)
   if terms.last() is some(last)
-      and left_out.listed.find_where(one => one.species == last.key) is some(own) {
+      and unwritten_list.listed.find_where(one => one.species == last.key) is some(own) {
     front = terms[..terms.size - 1]
-    atoms_are_total(front, left_out, species, element)
+    atoms_are_total(front, unwritten_list, species, element)
     total_after_term(
-      shares_of(front, left_out.listed),
+      shares_of(front, unwritten_list.listed),
       shares,
       last.value.ratio().bottom,
       own,
       last.value.ratio().top * bottom_of(front),
-      left_out.span.formulas,
+      unwritten_list.span.formulas,
       element,
     )
     prove balance.atoms_per_molecule(species, last.key, element)
-      == span.count_in(left_out.span.formulas[own], element)
+      == span.count_in(unwritten_list.span.formulas[own], element)
   } else {
-    span.totals_keep_ratio(shares, 1, shares, 0, left_out.span.formulas, element)
+    span.totals_keep_ratio(shares, 1, shares, 0, unwritten_list.span.formulas, element)
   }
 }
 
@@ -266,7 +270,7 @@ proof fn difference_balances(top: Int, bottom: Int, left: Ratio, right: Ratio, m
 
 proof fn element_balances(
   amounts: Side,
-  left_out: Unwritten,
+  unwritten_list: UnwrittenList,
   lost: Vector,
   denominator: Integer,
   species: [Species],
@@ -274,22 +278,22 @@ proof fn element_balances(
   right: Side,
   element: Str,
 ) {
-  require left_out.has_formulas_of(species), are_listed(amounts, left_out.listed)
+  require unwritten_list.has_formulas_of(species), are_listed(amounts, unwritten_list.listed)
   require is_loss(lost, denominator.value(), species, left, right)
   claim is_conserved_with(amounts, element, species, left, right)
     == (span.total_in(
-      blend_of(amounts, left_out.listed, denominator.value()).amounts,
-      left_out.span.formulas,
+      blend_of(amounts, unwritten_list.listed, denominator.value()).amounts,
+      unwritten_list.span.formulas,
       element,
     ) == bottom_of(amounts.entry_list()) * span.number_in(lost, element))
 
-  atoms_are_total(amounts.entry_list(), left_out, species, element)
+  atoms_are_total(amounts.entry_list(), unwritten_list, species, element)
   span.totals_keep_ratio(
-    shares_of(amounts.entry_list(), left_out.listed),
+    shares_of(amounts.entry_list(), unwritten_list.listed),
     denominator.value(),
-    blend_of(amounts, left_out.listed, denominator.value()).amounts,
+    blend_of(amounts, unwritten_list.listed, denominator.value()).amounts,
     1,
-    left_out.span.formulas,
+    unwritten_list.span.formulas,
     element,
   )
   difference_balances(
@@ -303,24 +307,25 @@ proof fn element_balances(
 
 proof fn balancing_makes_loss(
   amounts: Side,
-  left_out: Unwritten,
+  unwritten_list: UnwrittenList,
   lost: Vector,
   denominator: Integer,
   species: [Species],
   left: Side,
   right: Side,
 ) {
-  require left_out.has_formulas_of(species), are_listed(amounts, left_out.listed)
+  require unwritten_list.has_formulas_of(species), are_listed(amounts, unwritten_list.listed)
   require is_loss(lost, denominator.value(), species, left, right),
     balances_with(amounts, species, left, right)
-  claim blend_of(amounts, left_out.listed, denominator.value()).makes(lost, left_out.span.formulas)
+  claim blend_of(amounts, unwritten_list.listed, denominator.value())
+    .makes(lost, unwritten_list.span.formulas)
 
-  blend = blend_of(amounts, left_out.listed, denominator.value())
+  blend = blend_of(amounts, unwritten_list.listed, denominator.value())
   prove every element: Text {
-    span.total_in(blend.amounts, left_out.span.formulas, element)
+    span.total_in(blend.amounts, unwritten_list.span.formulas, element)
       == blend.scale * span.number_in(lost, element)
   } by {
-    element_balances(amounts, left_out, lost, denominator, species, left, right, element)
+    element_balances(amounts, unwritten_list, lost, denominator, species, left, right, element)
   }
 }
 
@@ -333,21 +338,26 @@ spec fn are_quotients(amounts: Side, listed: [Listed], tops: [Int], bottom: Int)
 proof fn making_loss_balances(
   amounts: Side,
   found: Blend,
-  left_out: Unwritten,
+  unwritten_list: UnwrittenList,
   lost: Vector,
   denominator: Integer,
   species: [Species],
   left: Side,
   right: Side,
 ) {
-  require left_out.has_formulas_of(species), are_listed(amounts, left_out.listed)
+  require unwritten_list.has_formulas_of(species), are_listed(amounts, unwritten_list.listed)
   require is_loss(lost, denominator.value(), species, left, right),
-    found.makes(lost, left_out.span.formulas)
-  require are_quotients(amounts, left_out.listed, found.amounts, denominator.value() * found.scale)
+    found.makes(lost, unwritten_list.span.formulas)
+  require are_quotients(
+    amounts,
+    unwritten_list.listed,
+    found.amounts,
+    denominator.value() * found.scale,
+  )
   claim balances_with(amounts, species, left, right)
 
-  blend = blend_of(amounts, left_out.listed, denominator.value())
-  prove every at, one in left_out.listed {
+  blend = blend_of(amounts, unwritten_list.listed, denominator.value())
+  prove every at, one in unwritten_list.listed {
     blend.amounts[at] * found.scale == found.amounts[at] * blend.scale
   } by {
     share_is_amount(amounts, one.species)
@@ -355,13 +365,13 @@ proof fn making_loss_balances(
 
   prove every element: Text { is_conserved_with(amounts, element, species, left, right) } by {
     span.totals_keep_ratio(
-      blend.amounts, found.scale, found.amounts, blend.scale, left_out.span.formulas, element,
+      blend.amounts, found.scale, found.amounts, blend.scale, unwritten_list.span.formulas, element,
     )
-    prove span.total_in(found.amounts, left_out.span.formulas, element)
+    prove span.total_in(found.amounts, unwritten_list.span.formulas, element)
       == found.scale * span.number_in(lost, element)
-    prove span.total_in(blend.amounts, left_out.span.formulas, element)
+    prove span.total_in(blend.amounts, unwritten_list.span.formulas, element)
       == blend.scale * span.number_in(lost, element)
-    element_balances(amounts, left_out, lost, denominator, species, left, right, element)
+    element_balances(amounts, unwritten_list, lost, denominator, species, left, right, element)
   }
 }
 

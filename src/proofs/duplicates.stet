@@ -41,8 +41,8 @@ proof fn term_order_is_ignored(
   require differ_only_in_order(a, b), catalog.has_distinct_names(species)
   claim are_same(first, second, species)
 
-  prove every x: Written {
-    every y: Written {
+  prove every x: IndexedEquation {
+    every y: IndexedEquation {
       if x.stands_for(a, species)
           and first.is_made_from(x)
           and y.stands_for(b, species)
