@@ -1,5 +1,7 @@
 // One side of a reaction, with the terms for each species added up.
 
+part proofs/side
+
 import ./fraction { Fraction, Ratio }
 
 // A term as it was written. `species` is an index into the mechanism's species.
@@ -99,62 +101,4 @@ pub fn sorted_terms(side: Side) -> List<Term> {
   claim lists_in_order(result, side)
 
   side.keys().sorted().map(species => Term { species, amount: side[species] })
-}
-
-pub proof fn sorted_terms_identify(a: Side, b: Side, a_terms: [Term], b_terms: [Term]) {
-  require lists_in_order(a_terms, a), lists_in_order(b_terms, b)
-  claim (a_terms == b_terms) == (a == b)
-
-  if a == b {
-    same_members_sorted(a_terms, b_terms, (x, y) => x.species < y.species)
-  }
-}
-
-// Terms in a different order add up to the same side.
-pub proof fn order_is_ignored(a: Side, b: Side, a_terms: [Term], b_terms: [Term]) {
-  require is_sum_of(a, a_terms), is_reduced(a), is_sum_of(b, b_terms), is_reduced(b)
-  require is_permutation(a_terms, b_terms)
-  claim a == b
-
-  prove every species: Size { a.has(species) == b.has(species) }
-  prove every species: Size {
-    if a.has(species) { a[species] == b[species] }
-  } by {
-    amount_ignores_order(a_terms, b_terms, species)
-    fraction.comparison_is_exact(
-      a[species],
-      b[species],
-      written_amount(a_terms, species),
-      written_amount(b_terms, species),
-    )
-    fraction.reduced_form_is_unique(a[species], b[species])
-  }
-}
-
-// The last term of `a` is somewhere in `b`. Taking it out of both leaves a shorter case of the
-// same.
-proof fn amount_ignores_order(a: [Term], b: [Term], species: Int) {
-  require is_permutation(a, b)
-  claim written_amount(a, species) == written_amount(b, species)
-  decreases a.size
-
-  if a.last() is some(last) and b.find(last) is some(at) {
-    others = b[..at] + b[at + 1..]
-    term_can_go_last(b, at, species)
-    amount_ignores_order(a[..a.size - 1], others, species)
-  }
-}
-
-proof fn term_can_go_last(terms: [Term], at: Int, species: Int) {
-  require 0 <= at < terms.size
-  claim written_amount(terms, species)
-    == with_term(written_amount(terms[..at] + terms[at + 1..], species), terms[at], species)
-  decreases terms.size
-
-  if at < terms.size - 1 {
-    front = terms[..terms.size - 1]
-    others = terms[..at] + terms[at + 1..]
-    term_can_go_last(front, at, species)
-    prove others[..others.size - 1] == front[..at] + front[at + 1..]
-  }
 }

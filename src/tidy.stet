@@ -104,7 +104,8 @@ fn term_text(term: Term) -> Text {
   if term.amount == one { term.name.text } else { "{term.amount} {term.name.text}" }
 }
 
-// However their amounts were typed, two terms of one species look alike if those are equal.
+// However their amounts were typed, two terms of one species look alike if those are equal. This is
+// one of README.md's promises, and not a lemma for another proof.
 pub proof fn equal_amounts_look_alike(a: Term, b: Term) {
   require a.has_its_amount(), b.has_its_amount(), a.name.text == b.name.text
   require a.typed_value() is some(x) and b.typed_value() is some(y) and x.equals(y)

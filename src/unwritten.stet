@@ -1,5 +1,7 @@
 // The species that any reaction may leave out.
 
+part proofs/unwritten
+
 import ./catalog { Catalog, Species }
 import ./formula { Formula }
 import ./span { Span }
@@ -174,12 +176,6 @@ spec fn formula_in(declared: Catalog, name: Str) -> Formula? {
   if catalog.is_built_in(name) { return none }
   found = declared.species.first_where(one => one.name == name) else return none
   found.formula
-}
-
-proof fn catalog_has_formula(declared: Catalog, declarations: [Declaration], name: Str) {
-  claim if is_catalog_of(declared, declarations) {
-    formula_in(declared, name) == formula_of(name, declarations)
-  }
 }
 
 // Returns the index and the formula of a listed name.
