@@ -214,10 +214,12 @@ pub fn keyword_at_start(code: Str) -> Keyword? {
 
 // Reads the rest of the line as one or more items, with commas between them.
 fn Parser.comma_list<T>(edit self, item: fn(edit Parser) -> T fails ParseError) -> List<T> {
-  var items: List<T> = [item(edit self)]
-  while @scanner.eat_token(",") { items.push(item(edit self)) }
-  if not @is_at_end() { fail @scanner.error("expected `,` or the end of the line") }
-  items
+  var items = List<T>()
+  loop {
+    items.push(item(edit self))
+    if @is_at_end() { return items }
+    if not @scanner.eat(",") { fail @scanner.error("expected `,` or the end of the line") }
+  }
 }
 
 fn Parser.declarations(edit self) -> List<Declaration> {
