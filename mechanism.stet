@@ -164,10 +164,7 @@ export fn read(source: [u8]) -> Mechanism fails Unreadable {
 
   var known = declared
   indexed = reaction.index_equations(lines, edit known, edit warnings)
-  prove unwritten_list.has_formulas_of(known.species)
-  prove unwritten.stand_for(unwritten_list.listed, unwritten.listings_in(lines), known.species)
   reactions = indexed.map(one => Reaction.of(one, known.species, unwritten_list))
-  prove every one in reactions { one.is_judged_rightly(unwritten_list.listed, known.species) }
   repeats = duplicates.find(reactions, known.species)
   likely = duplicates.find_likely(repeats, reactions, unwritten_list.listed, known.species)
   proof duplicates.reorderings_are_found(

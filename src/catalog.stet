@@ -101,6 +101,7 @@ pub fn Catalog.declared_in(
         mistakes.push(Mistake { position, message: "{message}, with a different formula" })
       }
     } else {
+      // This step only makes the proof quicker.
       prove if mistakes.is_empty() { agrees_with(declarations[at], declarations[..at]) }
       first_lines[name] = position.line
       _ = catalog.add(name, atoms)

@@ -79,6 +79,7 @@ pub fn tabulate(species: [Species], reactions: [Reaction]) -> List<Change> {
 
   var entries = List<Change>()
   for index, one in reactions {
+    // This invariant only makes the proof quicker.
     invariant is_table_of(entries, species, reactions[..index])
 
     entries.append(row(index, species, one.ingredients, one.products))

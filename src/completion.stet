@@ -86,15 +86,7 @@ pub fn find(
     }
   }
 
-  if unwritten_list.listed.is_empty() {
-    prove every other: Side {
-      not completes(other, unwritten_list.listed, species, left, right)
-    } by {
-      nothing_completes_with_no_list(other, unwritten_list.listed, species, left, right)
-    }
-
-    return none
-  }
+  if unwritten_list.listed.is_empty() { return none }
 
   (lost, denominator) = atoms_lost(counts)
   proof counts_give_loss(counts, lost, denominator.value(), species, left, right)
@@ -139,8 +131,6 @@ fn atoms_lost(counts: [AtomCount]) -> (Vector, Integer) {
 
   var lost = Vector(), denominator = Integer.from_int(1)
   for at, count in counts {
-    invariant are_differences(lost, denominator.value(), counts[..at])
-
     difference = count.left.minus(count.right)
     spec exact = difference
     factor = difference.denominator.to_integer()
@@ -165,9 +155,9 @@ fn quotients(listed: [Listed], numerators: [Integer], denominator: Integer) -> S
 
   var amounts = Side()
   for at, one in listed {
-    // A numerator that isn't 0 stays so in lowest terms.
-    invariant every _, amount in amounts { amount.ratio().top != 0 }
     invariant are_listed(amounts, listed[..at])
+
+    // This invariant only makes the proof quicker.
     invariant are_quotients(amounts, listed[..at], span.values_of(numerators), denominator.value())
 
     if not numerators[at].is_zero() {
@@ -175,12 +165,7 @@ fn quotients(listed: [Listed], numerators: [Integer], denominator: Integer) -> S
     }
   }
 
-  sorted = side.in_order(amounts)
-  prove every index: Size {
-    side.ratio_in(sorted, index) == side.ratio_in(amounts, index)
-  }
-
-  sorted
+  side.in_order(amounts)
 }
 
 fn has_right_signs(amounts: Side, listed: [Listed]) -> Bool {

@@ -14,8 +14,6 @@ Fraction is Shown {
     // Nothing is rounded.
     claim if not @numerator.negative { @is_spelled(result) }
 
-    proof quotient_is_read_back(@numerator.magnitude.value(), @denominator.value())
-
     // A denominator of only twos and fives has fewer of each than it has bits.
     places = @denominator.bit_length()
     scaled = divide(@numerator.magnitude.mul(power_of_ten(places)), @denominator)
@@ -25,14 +23,16 @@ Fraction is Shown {
     proof padding_keeps_value(scaled.quotient.value(), places + 1)
     spec whole = digits.bytes[..digits.size - places]
     spec var kept = digits.bytes[digits.size - places..]
-    prove whole + kept == digits.bytes
 
     var text = "{digits[..digits.size - places]}.{digits[digits.size - places..]}"
     while text.ends_with("0") {
       // The digits that are left still stand for the same number.
       invariant text.bytes == whole + ['.'] + kept
+
+      // This invariant only makes the proof quicker.
       invariant @has_digits(whole, kept)
 
+      // This step only makes the proof quicker.
       proof last_zero_is_idle(self, whole, kept)
       _ = text.pop()
       spec kept = kept[..kept.size - 1]
@@ -175,6 +175,8 @@ fn reduce(numerator: Integer, denominator: Nat) -> Fraction {
   while not b.is_zero() {
     invariant numerator.magnitude.value() == mix.p * a.value() + mix.q * b.value()
     invariant denominator.value() == mix.r * a.value() + mix.s * b.value()
+
+    // This is why what's left has no common factor.
     invariant mix.determinant() == 1 or mix.determinant() == -1
 
     step = divide(a, b)

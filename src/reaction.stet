@@ -67,9 +67,7 @@ pub fn index_equations(
   claim every at, one in result { one.stands_for(equations_in(lines)[at], known.species) }
 
   var indexed = List<IndexedEquation>()
-  for done, line in lines {
-    invariant indexed.size == equations_in(lines[..done]).size
-
+  for line in lines {
     if line.statement is :reaction(equation) {
       indexed.push(IndexedEquation.of(equation, edit known, edit warnings))
     }

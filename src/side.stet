@@ -44,14 +44,6 @@ pub fn add_up(terms: [Term]) -> Side {
 
   var side = Side()
   for at, term in terms {
-    invariant every species: Size {
-      side.has(species) == terms[..at].any(done => done.species == species)
-    }
-
-    invariant every species: Size {
-      amount_in(side, species).is_exactly(written_amount(terms[..at], species))
-    }
-
     before = amount_in(side, term.species)
     total = before.plus(term.amount)
     proof fraction.sum_is_exact(
@@ -82,6 +74,8 @@ pub fn in_order(side: Side) -> Side {
   var sorted = Side()
   for at, species in order {
     invariant sorted.keys() == order[..at]
+
+    // This invariant only makes the proof quicker.
     invariant every index, amount in sorted { side.get(index) == amount }
 
     sorted[species] = side[species]

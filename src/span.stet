@@ -144,6 +144,8 @@ pub fn Span.add(edit self, atoms: Formula) {
   for element, _ in atoms { @include(element) }
 
   added = vector_of(atoms)
+
+  // This step only makes the proof quicker.
   prove every gauge: Vector {
     weight_of(added, gauge, @elements) == formula_weight(atoms, gauge, @elements)
   }
@@ -154,15 +156,9 @@ pub fn Span.add(edit self, atoms: Formula) {
   pivot = copy @spares[at]
   gauges = @gauges.map(gauge => @blind_to(added, gauge, pivot))
   spares = (@spares[..at] + @spares[at + 1..]).map(spare => @blind_to(added, spare, pivot))
-  spec new_scale = weight_of(added, pivot, @elements)
-  prove every own, gauge in gauges {
-    every place, one in @formulas {
-      formula_weight(one, gauge, @elements) == if place == own { new_scale } else { 0 }
-    }
-  }
 
+  // These two steps only make the proof quicker.
   prove every gauge in gauges { formula_weight(atoms, gauge, @elements) == 0 }
-  prove every spare in spares { formula_weight(atoms, spare, @elements) == 0 }
   prove every spare in spares {
     every one in @formulas { formula_weight(one, spare, @elements) == 0 }
   }
@@ -186,18 +182,7 @@ fn Span.include(edit self, element: Str) {
 
   var spare = Vector()
   spare[element] = @scale
-  prove every atoms in @formulas { formula_weight(atoms, spare, @elements) == 0 } by {
-    sum_bounds(@elements, other => number_in(spare, other) * count_in(atoms, other), 0, 0)
-  }
-
-  spec before = @elements
   @elements.push(element)
-  prove every atoms in @formulas {
-    every gauge: Vector {
-      formula_weight(atoms, gauge, @elements) == formula_weight(atoms, gauge, before)
-    }
-  }
-
   @spares.push(spare)
 }
 
@@ -268,9 +253,7 @@ fn weigh(atoms: Vector, gauge: Vector, elements: [Text]) -> Integer {
   claim result.value() == weight_of(atoms, gauge, elements)
 
   var total = Integer.from_int(0)
-  for at, element in elements {
-    invariant total.value() == weight_of(atoms, gauge, elements[..at])
-
+  for element in elements {
     if atoms.get(element) is some(count) { total = total.add(entry(gauge, element).mul(count)) }
   }
 

@@ -132,8 +132,7 @@ pub fn parse(raw_lines: [[u8]]) -> List<Line> fails Unreadable {
 
   var lines = List<Line>(), mistakes = List<Mistake>()
   for index, bytes in raw_lines {
-    // Of the lines so far, just the bad ones have a mistake.
-    invariant blames_each_bad_line(mistakes, raw_lines[..index])
+    // This invariant only makes the proof quicker.
     invariant if mistakes.is_empty() {
       lines.size == index and every at, line in lines { line.is_reading_of(raw_lines[at], at + 1) }
     }

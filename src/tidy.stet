@@ -94,7 +94,6 @@ fn term_text(term: Term) -> Text {
   }
 
   one = Fraction.of(1)
-  proof fraction.whole_is_reduced(one)
   prove if term.amount.is_reduced() and term.amount.ratio().equals(one.ratio()) {
     term.amount == one
   } by {

@@ -99,17 +99,9 @@ pub fn UnwrittenList.listed_in(
   var list = UnwrittenList { listed: [], span: Span.new() }, firsts = Map<Text, Size>()
   var mistakes = List<Mistake>()
   for at, listing in listings {
-    invariant list.has_formulas_of(declared.species)
     invariant every one in list.listed { firsts.has(declared.species[one.species].name) }
     invariant every key, first in firsts { first < at and listings[first].name.text == key }
-    invariant if mistakes.is_empty() {
-      every done in listings[..at] {
-        firsts.get(done.name.text) is some(first) and listings[first].sign == done.sign
-      }
-    }
-
     invariant if mistakes.is_empty() { stand_for(list.listed, listings[..at], declared.species) }
-
     invariant if is_catalog_of(declared, declarations) {
       mistakes.is_empty() == are_valid(listings[..at], declarations)
     }

@@ -45,6 +45,8 @@ proof fn one_more_difference(
   claim are_differences(after, denominator * difference.ratio().bottom, counts)
 
   factor = difference.ratio().bottom
+
+  // This step only makes the proof quicker.
   prove every at, count in counts {
     is_difference(
       span.number_in(after, count.element),
@@ -132,12 +134,6 @@ proof fn counts_give_loss(
 proof fn difference_is_exact(top: Int, bottom: Int, a: Fraction, b: Fraction, x: Ratio, y: Ratio) {
   require a.is_exactly(x), b.is_exactly(y), is_difference(top, bottom, a.ratio(), b.ratio())
   claim is_difference(top, bottom, x, y)
-
-  fraction.equality_is_transitive(
-    Ratio { top, bottom },
-    a.ratio().plus(b.ratio().times(-1)),
-    x.plus(y.times(-1)),
-  )
 }
 
 // The denominator that `atoms_in` gives to every element.
@@ -176,8 +172,6 @@ proof fn share_is_term(terms: [MapEntry<Size, Fraction>], index: Size, amount: R
   }
 
   decreases terms.size
-
-  if terms.size > 0 { share_is_term(terms[..terms.size - 1], index, amount) }
 }
 
 proof fn share_is_amount(amounts: Side, index: Size) {
@@ -207,10 +201,6 @@ proof fn total_after_term(
     == span.total_in(before, formulas, element) * factor
       + if own < formulas.size { extra * span.count_in(formulas[own], element) } else { 0 }
   decreases formulas.size
-
-  if formulas.size > 0 {
-    total_after_term(before, after, factor, own, extra, formulas[..formulas.size - 1], element)
-  }
 }
 
 // Adding up by term gives the same as adding up by listed species.
@@ -237,6 +227,8 @@ proof fn atoms_are_total(
   if terms.last() is some(last)
       and unwritten_list.listed.find_where(one => one.species == last.key) is some(own) {
     front = terms[..terms.size - 1]
+
+    // It holds of the earlier terms, and the last adds to just its own species' share.
     atoms_are_total(front, unwritten_list, species, element)
     total_after_term(
       shares_of(front, unwritten_list.listed),
@@ -247,9 +239,8 @@ proof fn atoms_are_total(
       unwritten_list.span.formulas,
       element,
     )
-    prove balance.atoms_per_molecule(species, last.key, element)
-      == span.count_in(unwritten_list.span.formulas[own], element)
   } else {
+    // This step only makes the proof quicker.
     span.totals_keep_ratio(shares, 1, shares, 0, unwritten_list.span.formulas, element)
   }
 }
@@ -367,8 +358,8 @@ proof fn making_loss_balances(
     span.totals_keep_ratio(
       blend.amounts, found.scale, found.amounts, blend.scale, unwritten_list.span.formulas, element,
     )
-    prove span.total_in(found.amounts, unwritten_list.span.formulas, element)
-      == found.scale * span.number_in(lost, element)
+
+    // This step only makes the proof quicker.
     prove span.total_in(blend.amounts, unwritten_list.span.formulas, element)
       == blend.scale * span.number_in(lost, element)
     element_balances(amounts, unwritten_list, lost, denominator, species, left, right, element)
@@ -406,7 +397,6 @@ proof fn same_blend_is_allowed_alike(
 
     quotient = Ratio { top: found.amounts[at], bottom: denominator.value() * found.scale }
     share_is_amount(other, one.species)
-    prove quotient.equals(share)
     fraction.equality_is_transitive(quotient, share, side.ratio_in(other, one.species))
   }
 
@@ -415,18 +405,4 @@ proof fn same_blend_is_allowed_alike(
   } by {
     fraction.denominator_is_smallest(amount, side.amount_in(other, index))
   }
-}
-
-proof fn nothing_completes_with_no_list(
-  amounts: Side,
-  listed: [Listed],
-  species: [Species],
-  left: Side,
-  right: Side,
-) {
-  require listed.is_empty(),
-    not every element: Text { balance.is_conserved(element, species, left, right) }
-  claim not completes(amounts, listed, species, left, right)
-
-  if are_listed(amounts, listed) { prove amounts.entry_list().is_empty() }
 }

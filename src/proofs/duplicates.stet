@@ -51,6 +51,7 @@ proof fn term_order_is_ignored(
       }
     }
   } by {
+    // The ingredients are a reordering, so they add up to the same side.
     lookup_keeps_a_reordering(x.left, y.left, a.left, b.left, species)
     side.order_is_ignored(first.ingredients, second.ingredients, x.left, y.left)
 
@@ -80,6 +81,8 @@ proof fn lookup_keeps_a_reordering(
   claim is_permutation(a, b)
 
   prove a == names_and_amounts(a_named).map(pair => term_for(pair, species))
+
+  // The same goes for the other list.
   prove b == names_and_amounts(b_named).map(pair => term_for(pair, species))
 
   // Both lists come from their names by one function, so one is still a reordering of the other.

@@ -20,8 +20,11 @@ pub proof fn reduced_form_is_unique(a: Fraction, b: Fraction) {
   require a.is_reduced(), b.is_reduced(), a.ratio().equals(b.ratio())
   claim a == b
 
+  // Neither denominator is larger than the other.
   denominator_is_smallest(a, b)
   denominator_is_smallest(b, a)
+
+  // This step only makes the proof quicker.
   prove a.numerator.value() == b.numerator.value()
   a.numerator.equals_by_value(b.numerator)
   a.denominator.equals_by_value(b.denominator)
@@ -53,9 +56,6 @@ pub proof fn equality_is_transitive(a: Ratio, b: Ratio, c: Ratio) {
 pub proof fn comparison_is_exact(a: Fraction, b: Fraction, x: Ratio, y: Ratio) {
   require a.is_exactly(x), b.is_exactly(y)
   claim a.ratio().equals(b.ratio()) == x.equals(y)
-
-  // If the ratios are equal, `a` equals `y` by way of `x`.
-  if x.equals(y) { equality_is_transitive(a.ratio(), x, y) }
 }
 
 // These digits, before and after a point, are exactly its size.
@@ -63,11 +63,6 @@ spec fn Fraction.has_digits(self, whole: [u8], places: [u8]) -> Bool {
   are_digits(whole + places)
     and value_of_digits(whole + places, 10) * @denominator.value()
       == @numerator.magnitude.value() * big.power(10, places.size)
-}
-
-proof fn quotient_is_read_back(top: Int, bottom: Int) {
-  require top >= 0, bottom > 0
-  claim value_of(decimal(top) + ['/'] + decimal(bottom)) == Ratio { top, bottom }
 }
 
 proof fn decimal_is_read_back(whole: [u8], places: [u8]) {
@@ -80,20 +75,6 @@ proof fn padding_keeps_value(number: Int, width: Int) {
   require number >= 0
   claim are_digits(decimal(number).pad_start(width, '0'))
   claim value_of_digits(decimal(number).pad_start(width, '0'), 10) == number
-
-  first_zeros_are_idle(repeated_byte('0', width - decimal(number).char_count()), decimal(number))
-}
-
-proof fn first_zeros_are_idle(zeros: [u8], digits: [u8]) {
-  require every byte in zeros { byte == '0' }
-  claim value_of_digits(zeros + digits, 10) == value_of_digits(digits, 10)
-  decreases zeros.size + digits.size
-
-  if digits.size > 0 {
-    first_zeros_are_idle(zeros, digits[..digits.size - 1])
-  } else if zeros.size > 0 {
-    first_zeros_are_idle(zeros[..zeros.size - 1], [])
-  }
 }
 
 proof fn last_zero_is_idle(number: Fraction, whole: [u8], places: [u8]) {

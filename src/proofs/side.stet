@@ -17,7 +17,6 @@ pub proof fn order_is_ignored(a: Side, b: Side, a_terms: [Term], b_terms: [Term]
   require is_permutation(a_terms, b_terms)
   claim a == b
 
-  prove every species: Size { a.has(species) == b.has(species) }
   prove every species: Size {
     if a.has(species) { a[species] == b[species] }
   } by {
@@ -51,11 +50,4 @@ proof fn term_can_go_last(terms: [Term], at: Int, species: Int) {
   claim written_amount(terms, species)
     == with_term(written_amount(terms[..at] + terms[at + 1..], species), terms[at], species)
   decreases terms.size
-
-  if at < terms.size - 1 {
-    front = terms[..terms.size - 1]
-    others = terms[..at] + terms[at + 1..]
-    term_can_go_last(front, at, species)
-    prove others[..others.size - 1] == front[..at] + front[at + 1..]
-  }
 }

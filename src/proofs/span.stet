@@ -14,8 +14,6 @@ proof fn sum_is_linear<T: Exact>(
   require every x in xs { c * h(x) == a * f(x) + b * g(x) }
   claim c * xs.sum(h) == a * xs.sum(f) + b * xs.sum(g)
   decreases xs.size
-
-  if xs.size > 0 { sum_is_linear(xs[..xs.size - 1], a, f, b, g, c, h) }
 }
 
 spec fn mixture_weight(
@@ -93,10 +91,6 @@ pub proof fn totals_keep_ratio(
   require every at in 0..formulas.size { a[at] * a_factor == b[at] * b_factor }
   claim total_in(a, formulas, element) * a_factor == total_in(b, formulas, element) * b_factor
   decreases formulas.size
-
-  if formulas.size > 0 {
-    totals_keep_ratio(a, a_factor, b, b_factor, formulas[..formulas.size - 1], element)
-  }
 }
 
 // If any amounts make the target, they're the ones that the gauges read.
@@ -138,33 +132,10 @@ proof fn absent_element_totals_0(amounts: [Int], formulas: [Formula], element: S
   require every atoms in formulas { not atoms.has(element) }
   claim total_in(amounts, formulas, element) == 0
   decreases formulas.size
-
-  if formulas.size > 0 {
-    absent_element_totals_0(amounts, formulas[..formulas.size - 1], element)
-  }
-}
-
-proof fn equal_formulas_total_alike(amounts: [Int], a: [Formula], b: [Formula], element: Str) {
-  require a == b
-  claim total_in(amounts, a, element) == total_in(amounts, b, element)
-  decreases a.size
-
-  if a.size > 0 {
-    equal_formulas_total_alike(amounts, a[..a.size - 1], b[..b.size - 1], element)
-  }
 }
 
 // The order in which a formula has its elements makes no difference.
 pub proof fn equal_formulas_make_alike(x: Formula, a: [Formula], y: Formula, b: [Formula]) {
   require x == y, a == b
   claim can_be_made(x, a) == can_be_made(y, b)
-
-  prove every blend: Blend { blend.makes_formula(x, a) == blend.makes_formula(y, b) } by {
-    prove every element: Text {
-      total_in(blend.amounts, a, element) == total_in(blend.amounts, b, element)
-        and count_in(x, element) == count_in(y, element)
-    } by {
-      equal_formulas_total_alike(blend.amounts, a, b, element)
-    }
-  }
 }
