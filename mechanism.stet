@@ -165,17 +165,17 @@ export fn read(source: [u8]) -> Mechanism fails Unreadable {
   var known = declared
   indexed = reaction.index_equations(lines, edit known, edit warnings)
   reactions = indexed.map(one => Reaction.of(one, known.species, unwritten_list))
-  repeats = duplicates.find(reactions, known.species)
-  likely = duplicates.find_likely(repeats, reactions, unwritten_list.listed, known.species)
+  plain = duplicates.find(reactions, known.species)
+  likely = duplicates.find_likely(plain, reactions, unwritten_list.listed, known.species)
   proof duplicates.reorderings_are_found(
-    repeats,
+    plain,
     reactions,
     reaction.equations_in(lines),
     known.species,
   )
 
   warnings.append(reaction.warnings_about(reactions))
-  about_repeats = duplicates.warnings_about(repeats, likely, reactions)
+  about_repeats = duplicates.warnings_about(plain, likely, reactions)
   warnings.extend(about_repeats)
   warnings.append(raw_text.warnings_about(raw))
   warnings.sort_by(found => (found.position.line, found.position.column))
@@ -187,7 +187,7 @@ export fn read(source: [u8]) -> Mechanism fails Unreadable {
     species: known.species,
     reactions,
     changes: changes.tabulate(known.species, reactions),
-    duplicates: repeats,
+    duplicates: plain,
     warnings,
     tidy: tidy.write(lines),
   }
