@@ -27,10 +27,7 @@ None.
 
 ## Other rules
 ### Lines
-- The text is UTF-8, with LF or CR LF line ends, and the tidy text has LF ends. Lines and columns
-  count from 1, and a column counts bytes.
-- A comment can't have another kind of line break, such as a form feed or U+2028, since it would
-  hide what an editor shows as the next line.
+- Lines and columns count from 1, and a column counts bytes.
 - A line that begins with the word `species` or `unwritten` is a list, unless the word is its label.
   So a reaction whose first term is a species of that name needs a label or an amount.
 
@@ -63,4 +60,4 @@ None.
 - Species are numbered with the declared ones first, in their order, and then the others as they're
   first used. Ingredients and products keep the order in which they were first written.
 - The tidy text lines up the equations and rates of neighboring reactions, apart from very long
-  ones. It goes by their widths as it writes them, and not as they were typed.
+  ones. It goes by their widths as it writes them, and not as they were typed. Its lines end in LF.
